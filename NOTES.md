@@ -1,0 +1,26 @@
+# Notes
+
+## Open questions
+SPEC.md leaves these open. Each says what the program does meanwhile.
+
+- **Who knows that a road is divided?** There's no street map, so each line says. A road counts as
+  divided unless the line has `"divided": false`, because a spare case costs less than a lost hole.
+- **Which side is a report on if it gives no direction?** Nobody can tell, so it may join a case on
+  either side, and that may be the wrong one. It never brings the two sides into one case.
+- **Does a failed patch get a new number?** No. It's the same hole, so its case is reopened.
+- **Do cases outlive a run?** No. Numbers start at 1 and nothing is saved, so to go on with the same
+  cases, run the whole log again with the same options.
+- **Should a bad line be skipped?** No, it stops the run. If it were skipped and mended later, the
+  next run would give other numbers to the lines after it.
+
+## Rules that must always hold
+1. A case number never changes once it's written, and is never given to another hole.
+2. Reports on opposite sides of a divided road never share a case.
+3. No report is farther than the maximum radius from its case's first location, however many
+   reports lie between them.
+4. A report of a hole that already has a case gets that case's number, and not a new one.
+5. A report of a hole that was just repaired is labeled as a possible failed patch, and no other
+   report is.
+6. An open case is never forgotten, and a closed one is forgotten once its repair is no longer
+   recent.
+7. No report is lost or altered: each comes out as it went in, with only its stamp added.
