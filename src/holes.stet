@@ -1,0 +1,53 @@
+// What's known of one hole, and whether another sighting could be of the same one.
+import ./geo { Length, Point }
+import ./sides { Side }
+import ./streets { Street }
+
+// Where one line of input says that a hole is.
+pub data Sighting { point: Point, uncertainty: Length, street: Street?, side: Side? }
+
+pub data Reach {
+  max_radius: Length,  // from a hole's first location
+  tolerance: Length,   // added to the uncertainties of two sightings
+}
+
+pub type Hole {
+  pub readonly first_point: Point,
+
+  // These are from the most precise sighting, so that a vague first report doesn't go on attracting
+  // reports of other holes.
+  pub readonly best_point: Point,
+  pub readonly uncertainty: Length,
+
+  pub readonly street: Street?,
+
+  // Every side is kept, or a chain of slight turns could lead to the other side of the road.
+  pub readonly sides: List<Side>,
+}
+
+pub fn Hole.new(first: Sighting) -> Hole {
+  Hole {
+    first_point: first.point,
+    best_point: first.point,
+    uncertainty: first.uncertainty,
+    street: first.street,
+    sides: if first.side is some(side) { [side] } else { [] },
+  }
+}
+
+pub fn Hole.fits(self, sighting: Sighting, reach: Reach) -> Bool {
+  sighting.point.is_within(reach.max_radius, @first_point)
+    and sighting.point.is_within(@uncertainty + sighting.uncertainty + reach.tolerance, @best_point)
+    and streets.could_be_same(@street, sighting.street)
+    and not (sighting.side is some(side) and @sides.any(seen => seen.is_across_from(side)))
+}
+
+pub fn Hole.add(edit self, sighting: Sighting) {
+  if sighting.uncertainty < @uncertainty {
+    @best_point = sighting.point
+    @uncertainty = sighting.uncertainty
+  }
+
+  @street = streets.fuller(@street, sighting.street)
+  if sighting.side is some(side) { @sides.push_unique(side) }
+}

@@ -1,0 +1,55 @@
+import ./samples { seen_at, usual_reach }
+
+fn fits_after(earlier: [Sighting], next: Sighting) -> Bool {
+  var hole = Hole(earlier[0])
+  for sighting in earlier[1..] {
+    expect hole.fits(sighting, usual_reach)
+    hole.add(sighting)
+  }
+
+  hole.fits(next, usual_reach)
+}
+
+test "two sightings may be apart by their uncertainties and the tolerance" {
+  expect fits_after([seen_at(0, 3)], seen_at(15, 7))
+  expect not fits_after([seen_at(0, 3)], seen_at(16, 7))
+}
+
+test "no uncertainty reaches past the maximum radius" {
+  expect fits_after([seen_at(0, 900)], seen_at(50, 900))
+  expect not fits_after([seen_at(0, 900)], seen_at(51, 900))
+}
+
+test "a chain of sightings stops at the maximum radius" {
+  chain = [seen_at(0, 14), seen_at(20, 13), seen_at(40, 12), seen_at(50, 11)]
+  expect not fits_after(chain, seen_at(51, 10))
+}
+
+test "a precise sighting pins down a vague one" {
+  expect fits_after([seen_at(0, 100)], seen_at(-20, 2))
+  expect not fits_after([seen_at(0, 100), seen_at(20, 2)], seen_at(-20, 2))
+  expect fits_after([seen_at(0, 100), seen_at(20, 2), seen_at(-20, 100)], seen_at(29, 2))
+}
+
+test "a sighting with no street doesn't join two streets" {
+  expect fits_after([seen_at(0), seen_at(0, street: "Main")], seen_at(0, street: "Main St"))
+  expect not fits_after([seen_at(0, street: "Main"), seen_at(0)], seen_at(0, street: "Oak"))
+  expect not fits_after([seen_at(0), seen_at(0, street: "Main")], seen_at(0, street: "Oak"))
+}
+
+test "a sighting with no direction doesn't join two sides" {
+  north = seen_at(0, going: :north)
+  south = seen_at(0, going: :south)
+  expect not fits_after([north, seen_at(0)], south)
+  expect not fits_after([seen_at(0), north], south)
+}
+
+test "a chain of slight turns doesn't cross the road" {
+  turns = [seen_at(0, going: :northeast), seen_at(0, going: :north)]
+  expect not fits_after(turns, seen_at(0, going: :east))
+}
+
+test "both directions of an undivided road share a hole" {
+  north = seen_at(0, going: :north, is_divided: false)
+  expect fits_after([north], seen_at(0, going: :south, is_divided: false))
+}

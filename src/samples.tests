@@ -1,0 +1,23 @@
+// Sightings along one straight road, for the other tests.
+import ./geo { Point }
+import ./holes { Reach, Sighting }
+import ./sides { Direction, Side }
+import ./streets { Street }
+
+pub const usual_reach = Reach { max_radius: 5000, tolerance: 500 }
+
+// The position and the uncertainty are in meters.
+pub fn seen_at(
+  position: Int,
+  uncertainty: Int = 10,
+  street: Str = "",
+  going: Direction? = none,
+  is_divided: Bool = true,
+) -> Sighting {
+  Sighting {
+    point: Point { x: position * 100, y: 0, z: 0 },
+    uncertainty: uncertainty * 100,
+    street: Street.read(street),
+    side: going.map(direction => Side { direction, is_divided }),
+  }
+}
