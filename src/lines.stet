@@ -1,0 +1,56 @@
+// Reads a line of input, which is a JSON object, and adds the stamp to it.
+import json
+import time
+import ./cases { Stamp }
+import ./geo { Latitude, Length, Longitude, Meters, Point }
+import ./holes { Sighting }
+import ./sides { Direction, Side }
+import ./streets { Street }
+
+pub data Entry { time: Moment, sighting: Sighting }
+
+pub fn read(line: Str, default_uncertainty: Length) -> Entry {
+  doc = json.parse(line)
+  object = doc.root()
+  if object.as_object() is none { fail object.error("must be a JSON object") }
+  for name in ["case", "case_status"] {
+    if object.get(name) is some(field) { fail field.error("is already there, and can't change") }
+  }
+
+  kind = object.at("type")
+  if kind.text() != "report" { fail kind.error("must be report") }
+  Entry { time: read_time(object.at("time")), sighting: read_sighting(object, default_uncertainty) }
+}
+
+fn read_time(field: json.Node) -> Moment {
+  time.parse(field.text()) else fail field.error("must be a time such as 2027-01-07T08:30:00Z")
+}
+
+fn read_sighting(object: json.Node, default_uncertainty: Length) -> Sighting {
+  point = Point.at(object.at("lat").decode<Latitude>(), object.at("lon").decode<Longitude>())
+  field = object.at("uncertainty")
+  uncertainty = if field.has_value() {
+    geo.length(field.decode<Meters>())
+  } else {
+    default_uncertainty
+  }
+
+  street = Street.read(object.at("street").opt_text() else "")
+  Sighting { point, uncertainty, street, side: read_side(object) }
+}
+
+// A direction that can't be read is refused. Ignoring it would let the report cross the road.
+fn read_side(object: json.Node) -> Side? {
+  is_divided = object.at("divided").opt_bool() else true
+  field = object.at("direction")
+  word = try field.opt_text()
+  if word.is_blank() { return none }
+  direction = Direction.read(word) else fail field.error("must be N, NE, E, SE, S, SW, W or NW")
+  Side { direction, is_divided }
+}
+
+// The line isn't encoded again, so that the caller's own fields keep their exact spelling.
+pub fn stamped(line: Str, stamp: Stamp) -> Text {
+  members = line.trim_end().strip_suffix("}") else panic("the line was read as an object")
+  "{members},\"case\":{stamp.number},\"case_status\":\"{stamp.status.name}\"}"
+}

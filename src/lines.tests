@@ -1,0 +1,57 @@
+const start = `{"type":"report","time":"1970-01-01T01:00:00+01:00","lat":45,"lon":-93.5`
+
+fn sighting_with(members: Str) -> Sighting { read("{start}{members}}", 1000).sighting }
+
+fn problem(line: Str) -> Text {
+  _ = read(line, 1000) catch e { return "{e}" }
+  "none"
+}
+
+test "a report needs only a time and a position" {
+  nothing = each("", `,"uncertainty":null,"street":"","direction":" ","divided":null`)
+  expect read("{start}{nothing}}", 1000) == Entry {
+    time: Moment.epoch(),
+    sighting: Sighting {
+      point: Point.at(45.0, -93.5),
+      uncertainty: 1000,
+      street: none,
+      side: none,
+    },
+  }
+}
+
+test "the optional fields are read" {
+  expect sighting_with(`,"uncertainty":2.5`).uncertainty == 250
+  expect sighting_with(`,"street":"Main St"`).street == Street { name: "main", kind: "st" }
+  expect sighting_with(`,"direction":"SB"`).side == Side { direction: :south, is_divided: true }
+  expect sighting_with(`,"direction":"E","divided":false`).side
+    == Side { direction: :east, is_divided: false }
+}
+
+test "a mistake is named" {
+  expect problem("[]") == "must be a JSON object"
+  expect problem("\{}") == `"type": is needed`
+  expect problem(`{"type":"report","time":"2027-01-07 08:30"}`)
+    == `"time": must be a time such as 2027-01-07T08:30:00Z`
+  expect problem(start.replace("45", "91") + "}") == `"lat": must be -90 to 90`
+  expect problem(start.replace("-93.5", "-181") + "}") == `"lon": must be -180 to 180`
+  expect problem(start.replace("45", "null") + "}") == `"lat": is null`
+  expect problem(start + `,"uncertainty":-1}`) == `"uncertainty": must be 0 to 10000000 meters`
+  expect problem(start + `,"direction":"up"}`)
+    == `"direction": must be N, NE, E, SE, S, SW, W or NW`
+  expect problem(start + `,"divided":"yes"}`) == `"divided": must be true or false`
+}
+
+test "a number that isn't finite is refused" {
+  expect read(start.replace("45", each(`"NaN"`, `"Infinity"`, "1e999")) + "}", 0) fails _
+}
+
+test "a line can't be stamped twice" {
+  expect problem(stamped(start + "}", Stamp { number: 1, status: :new }))
+    == `"case": is already there, and can't change`
+}
+
+test "a stamp leaves the rest of the line as it was" {
+  expect stamped(` { "id": 1.50, "more": {"a":"\u00e9}"} } `, Stamp { number: 7, status: :repeat })
+    == ` { "id": 1.50, "more": {"a":"\u00e9}"} ,"case":7,"case_status":"repeat"}`
+}
