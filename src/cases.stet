@@ -6,9 +6,26 @@ pub data Stamp { number: Int, status: Status }
 
 type Case { hole: Hole }
 
-pub type Casebook { reach: Reach, cases: Map<Int, Case> = Map(), last_number: Int = 0 }
+pub table Refusal | message: Str {
+  out_of_order    | "its time is before the previous line's"
+}
+
+pub type Casebook {
+  reach: Reach,
+  now: Moment = earliest,
+  cases: Map<Int, Case> = Map(),
+  last_number: Int = 0,
+}
+
+// This is before the year 0, so no line's time is earlier.
+const earliest = Moment.from_seconds(-100_000_000_000)
 
 pub fn Casebook.new(reach: Reach) -> Casebook { Casebook { reach } }
+
+pub fn Casebook.advance_to(edit self, time: Moment) {
+  if time < @now { fail Refusal.out_of_order }
+  @now = time
+}
 
 pub fn Casebook.report(edit self, sighting: Sighting) -> Stamp {
   number = @nearest_fit(sighting) else return Stamp { number: @start_case(sighting), status: :new }
