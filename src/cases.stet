@@ -1,10 +1,10 @@
-// The cases that are remembered, and the choice of a case for each report.
+// The cases that are remembered, and the choice of a case for each report and repair.
 import ./holes { Hole, Reach, Sighting }
 
-pub type Status = new | repeat
+pub type Status = new | repeat | possible_failed_patch | closed
 pub data Stamp { number: Int, status: Status }
 
-type Case { hole: Hole }
+type Case { hole: Hole, is_open: Bool = true, repaired_at: Moment? = none }
 
 pub table Refusal | message: Str {
   out_of_order    | "its time is before the previous line's"
@@ -12,6 +12,7 @@ pub table Refusal | message: Str {
 
 pub type Casebook {
   reach: Reach,
+  patch_window: Duration,  // how long a repair counts as recent
   now: Moment = earliest,
   cases: Map<Int, Case> = Map(),
   last_number: Int = 0,
@@ -20,17 +21,38 @@ pub type Casebook {
 // This is before the year 0, so no line's time is earlier.
 const earliest = Moment.from_seconds(-100_000_000_000)
 
-pub fn Casebook.new(reach: Reach) -> Casebook { Casebook { reach } }
+pub fn Casebook.new(reach: Reach, patch_window: Duration) -> Casebook {
+  Casebook { reach, patch_window }
+}
 
 pub fn Casebook.advance_to(edit self, time: Moment) {
   if time < @now { fail Refusal.out_of_order }
   @now = time
+  @cases.retain((_, case) => case.is_open or is_recent(case.repaired_at, time, @patch_window))
 }
 
 pub fn Casebook.report(edit self, sighting: Sighting) -> Stamp {
   number = @nearest_fit(sighting) else return Stamp { number: @start_case(sighting), status: :new }
-  @cases[number].hole.add(sighting)
-  Stamp { number, status: :repeat }
+  edit case = @cases[number]
+  case.hole.add(sighting)
+  case.is_open = true
+  is_patched = is_recent(case.repaired_at, @now, @patch_window)
+  Stamp { number, status: if is_patched { :possible_failed_patch } else { :repeat } }
+}
+
+// A closed case can be the nearest, so a notice that's sent twice doesn't close a neighbor. A hole
+// that nobody reported gets a case too, since its patch may fail.
+pub fn Casebook.repair_at(edit self, sighting: Sighting) -> Stamp {
+  number = @nearest_fit(sighting) else @start_case(sighting)
+  edit case = @cases[number]
+  case.hole.add(sighting)
+  case.is_open = false
+  case.repaired_at = @now
+  Stamp { number, status: :closed }
+}
+
+fn is_recent(repaired_at: Moment?, now: Moment, patch_window: Duration) -> Bool {
+  repaired_at is some(time) and now - time <= patch_window
 }
 
 // A tie goes to the older case.

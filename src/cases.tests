@@ -1,12 +1,20 @@
 import ./samples { seen_at, usual_reach }
 
+fn day(n: Int) -> Moment { Moment.epoch() + 24h * n }
+
+fn new_book() -> Casebook {
+  var book = Casebook(usual_reach, 24h * 30)
+  book.advance_to(day(0)) catch _ { panic("no time has passed yet") }
+  book
+}
+
 fn numbers_for(sightings: [Sighting]) -> List<Int> {
-  var book = Casebook(usual_reach)
+  var book = new_book()
   sightings.map(sighting => book.report(sighting).number)
 }
 
 test "the first report of a hole is new, and the next is a repeat" {
-  var book = Casebook(usual_reach)
+  var book = new_book()
   expect book.report(seen_at(0)) == Stamp { number: 1, status: :new }
   expect book.report(seen_at(500)) == Stamp { number: 2, status: :new }
   expect book.report(seen_at(5)) == Stamp { number: 1, status: :repeat }
@@ -24,4 +32,57 @@ test "a nearer case across the road is passed over" {
 
 test "a street full of vague reports isn't one case" {
   expect numbers_for(List.filled_by(7, i => seen_at(20 * i, 100 - i))) == [1, 1, 1, 2, 2, 2, 3]
+}
+
+test "every report in the window after a repair is a possible failed patch" {
+  var book = new_book()
+  _ = book.report(seen_at(0))
+  expect book.repair_at(seen_at(2)) == Stamp { number: 1, status: :closed }
+  for time in [day(0), day(1), day(30)] {
+    book.advance_to(time)
+    expect book.report(seen_at(0)) == Stamp { number: 1, status: :possible_failed_patch }
+  }
+
+  book.advance_to(day(30) + 1us)
+  expect book.report(seen_at(0)) == Stamp { number: 1, status: :repeat }
+}
+
+test "a closed case is forgotten after the window, and its number isn't used again" {
+  var book = new_book()
+  _ = book.report(seen_at(0))
+  _ = book.repair_at(seen_at(0))
+  book.advance_to(day(30))
+  expect book.cases.size == 1
+  book.advance_to(day(30) + 1us)
+  expect book.cases.is_empty()
+  expect book.report(seen_at(0)) == Stamp { number: 2, status: :new }
+}
+
+test "an open case is remembered for good" {
+  var book = new_book()
+  _ = book.report(seen_at(0))
+  book.advance_to(day(2_000_000))
+  expect book.report(seen_at(0)) == Stamp { number: 1, status: :repeat }
+}
+
+test "a second repair starts the window again" {
+  var book = new_book()
+  expect book.repair_at(seen_at(0)) == Stamp { number: 1, status: :closed }
+  book.advance_to(day(20))
+  _ = book.repair_at(seen_at(0))
+  book.advance_to(day(50))
+  expect book.report(seen_at(0)) == Stamp { number: 1, status: :possible_failed_patch }
+}
+
+test "a repair closes only its own case, even if it's sent twice" {
+  var book = new_book()
+  _ = book.report(seen_at(0, going: :north))
+  _ = book.report(seen_at(30, going: :north))
+  _ = book.report(seen_at(10, going: :south))
+  for _ in 0..2 {
+    expect book.repair_at(seen_at(10, going: :north)).number == 1
+  }
+
+  expect book.report(seen_at(30, going: :north)) == Stamp { number: 2, status: :repeat }
+  expect book.report(seen_at(10, going: :south)) == Stamp { number: 3, status: :repeat }
 }

@@ -7,7 +7,8 @@ import ./holes { Sighting }
 import ./sides { Direction, Side }
 import ./streets { Street }
 
-pub data Entry { time: Moment, sighting: Sighting }
+pub type Event = report(Sighting) | repair_at(Sighting)
+pub data Entry { time: Moment, event: Event }
 
 pub fn read(line: Str, default_uncertainty: Length) -> Entry {
   doc = json.parse(line)
@@ -18,8 +19,14 @@ pub fn read(line: Str, default_uncertainty: Length) -> Entry {
   }
 
   kind = object.at("type")
-  if kind.text() != "report" { fail kind.error("must be report") }
-  Entry { time: read_time(object.at("time")), sighting: read_sighting(object, default_uncertainty) }
+  Entry {
+    time: read_time(object.at("time")),
+    event: match kind.text() {
+      "report" => :report(read_sighting(object, default_uncertainty))
+      "repair" => :repair_at(read_sighting(object, default_uncertainty))
+      else => fail kind.error("must be report or repair")
+    },
+  }
 }
 
 fn read_time(field: json.Node) -> Moment {

@@ -1,6 +1,9 @@
 const start = `{"type":"report","time":"1970-01-01T01:00:00+01:00","lat":45,"lon":-93.5`
 
-fn sighting_with(members: Str) -> Sighting { read("{start}{members}}", 1000).sighting }
+fn sighting_with(members: Str) -> Sighting {
+  :report(sighting) = read("{start}{members}}", 1000).event else panic("it's a report")
+  sighting
+}
 
 fn problem(line: Str) -> Text {
   _ = read(line, 1000) catch e { return "{e}" }
@@ -11,12 +14,12 @@ test "a report needs only a time and a position" {
   nothing = each("", `,"uncertainty":null,"street":"","direction":" ","divided":null`)
   expect read("{start}{nothing}}", 1000) == Entry {
     time: Moment.epoch(),
-    sighting: Sighting {
+    event: :report(Sighting {
       point: Point.at(45.0, -93.5),
       uncertainty: 1000,
       street: none,
       side: none,
-    },
+    }),
   }
 }
 
@@ -30,7 +33,8 @@ test "the optional fields are read" {
 
 test "a mistake is named" {
   expect problem("[]") == "must be a JSON object"
-  expect problem("\{}") == `"type": is needed`
+  expect problem("\{}") == `"time": is needed`
+  expect problem(start.replace("report", "rumor") + "}") == `"type": must be report or repair`
   expect problem(`{"type":"report","time":"2027-01-07 08:30"}`)
     == `"time": must be a time such as 2027-01-07T08:30:00Z`
   expect problem(start.replace("45", "91") + "}") == `"lat": must be -90 to 90`

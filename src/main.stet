@@ -17,13 +17,15 @@ data Options {
   max_radius: Meters = 50.0,           // how far a case may reach from its first location
   tolerance: Meters = 5.0,             // how far apart two exact reports of one hole may be
   default_uncertainty: Meters = 10.0,  // for a line that gives none
+  patch_days: u16 = 30,                // how long after a repair a report may be a failed patch
 }
 
 Options is cli.Cli {
   file as "FILE",
   max_radius as "--max-radius METERS",
   tolerance as "--tolerance METERS",
-  default_uncertainty as "--default-uncertainty METERS"
+  default_uncertainty as "--default-uncertainty METERS",
+  patch_days as "--patch-days DAYS"
 }
 
 type NotUtf8 {}
@@ -32,7 +34,12 @@ fn stamp_line(edit book: Casebook, bytes: [u8], default_uncertainty: Length) -> 
   line = bytes.utf8() else fail NotUtf8 {}
   entry = lines.read(line, default_uncertainty)
   book.advance_to(entry.time)
-  lines.stamped(line, book.report(entry.sighting))
+  stamp = match entry.event {
+    :report(sighting) => book.report(sighting)
+    :repair_at(sighting) => book.repair_at(sighting)
+  }
+
+  lines.stamped(line, stamp)
 }
 
 fn report_bad_line(line_number: Int, problem: Str) -> u8 {
@@ -49,7 +56,7 @@ fn main() -> u8 {
 
   // A bad line ends the run. If it were skipped and mended later, the lines after it would get
   // other numbers in the next run.
-  var book = Casebook(reach), line_number = 0
+  var book = Casebook(reach, 24h * options.patch_days), line_number = 0
   io.reader_or_stdin(options.file?.path()).each_line(line => {
     line_number += 1
     if not line.trim().is_empty() {

@@ -16,6 +16,8 @@ fn report(day: Int, meters: Int, members: Str = "") -> Text {
   line_for("report", day, meters, members)
 }
 
+fn repair(day: Int, meters: Int) -> Text { line_for("repair", day, meters, "") }
+
 fn with_stamp(line: Str, number: Int, status: Str) -> Text {
   "{line[..line.size - 1]},\"case\":{number},\"case_status\":\"{status}\"}\n"
 }
@@ -37,6 +39,18 @@ test "reports of one hole share a number" with scenarios {
     (report(2, 3, `,"street":"Oak Ave"`), 3, "new"),
     (report(2, -45, `,"street":"Main","uncertainty":80`), 1, "repeat"),
     (report(3, -55, `,"street":"Main","uncertainty":80`), 4, "new"),
+  ])
+}
+
+test "a report soon after a repair is a possible failed patch" with scenarios {
+  expect_stamps("--patch-days 7", [
+    (report(1, 0), 1, "new"),
+    (report(1, 300), 2, "new"),
+    (repair(2, 4), 1, "closed"),
+    (repair(2, 300), 2, "closed"),
+    (report(9, 0), 1, "possible_failed_patch"),
+    (report(10, 0), 1, "repeat"),
+    (report(10, 300), 3, "new"),
   ])
 }
 
@@ -63,7 +77,7 @@ test "a bad line ends the run, after the lines before it are written" with scena
   (bad, problem) = each(
     (concat([report(1, 0)]), "its time is before the previous line's"),
     (concat([report(2, 0, `,"case":9`)]), `"case": is already there, and can't change`),
-    (concat(["\{}"]), `"type": is needed`),
+    (concat(["\{}"]), `"time": is needed`),
     (List.filled(1, u8(0xff)), "it isn't UTF-8"),
   )
   with_tool(() => {
@@ -110,7 +124,7 @@ test "a damaged line is refused, or comes out as valid JSON" (position: u16, new
   var line = copy report(1, 0, members).bytes
   index = Int(position) % line.size
   if new_byte is some(byte) { line[index] = byte } else { line.truncate(index) }
-  var book = Casebook(Reach { max_radius: 5000, tolerance: 500 })
+  var book = Casebook(Reach { max_radius: 5000, tolerance: 500 }, 24h)
   output = stamp_line(edit book, line, 1000) catch _ { return }
   expect json.parse(output).at("case").int() == 1
 }
