@@ -1,13 +1,14 @@
 // The cases that are remembered, and the choice of a case for each report and repair.
 import ./holes { Hole, Reach, Sighting }
 
-pub type Status = new | repeat | possible_failed_patch | closed
+pub type Status = new | repeat | possible_failed_patch | closed | forgotten
 pub data Stamp { number: Int, status: Status }
 
 type Case { hole: Hole, is_open: Bool = true, repaired_at: Moment? = none }
 
 pub table Refusal | message: Str {
   out_of_order    | "its time is before the previous line's"
+  no_such_case    | "no case has had that number"
 }
 
 pub type Casebook {
@@ -44,8 +45,17 @@ pub fn Casebook.report(edit self, sighting: Sighting) -> Stamp {
 // that nobody reported gets a case too, since its patch may fail.
 pub fn Casebook.repair_at(edit self, sighting: Sighting) -> Stamp {
   number = @nearest_fit(sighting) else @start_case(sighting)
+  @cases[number].hole.add(sighting)
+  @close(number)
+}
+
+pub fn Casebook.repair_of(edit self, number: Int) -> Stamp {
+  if not 1 <= number <= @last_number { fail Refusal.no_such_case }
+  if @cases.has(number) { @close(number) } else { Stamp { number, status: :forgotten } }
+}
+
+fn Casebook.close(edit self, number: Int) -> Stamp {
   edit case = @cases[number]
-  case.hole.add(sighting)
   case.is_open = false
   case.repaired_at = @now
   Stamp { number, status: :closed }

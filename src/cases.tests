@@ -86,3 +86,14 @@ test "a repair closes only its own case, even if it's sent twice" {
   expect book.report(seen_at(30, going: :north)) == Stamp { number: 2, status: :repeat }
   expect book.report(seen_at(10, going: :south)) == Stamp { number: 3, status: :repeat }
 }
+
+test "a repair can name its case" {
+  var book = new_book()
+  _ = book.report(seen_at(0))
+  expect book.repair_of(each(-1, 0, 2)) fails Refusal.no_such_case
+  expect book.repair_of(1) == Stamp { number: 1, status: :closed }
+  expect book.report(seen_at(0)) == Stamp { number: 1, status: :possible_failed_patch }
+  _ = book.repair_of(1)
+  book.advance_to(day(31))
+  expect book.repair_of(1) == Stamp { number: 1, status: :forgotten }
+}

@@ -7,25 +7,34 @@ import ./holes { Sighting }
 import ./sides { Direction, Side }
 import ./streets { Street }
 
-pub type Event = report(Sighting) | repair_at(Sighting)
+pub type Event = report(Sighting) | repair_at(Sighting) | repair_of(case_number: Int)
 pub data Entry { time: Moment, event: Event }
 
 pub fn read(line: Str, default_uncertainty: Length) -> Entry {
   doc = json.parse(line)
   object = doc.root()
   if object.as_object() is none { fail object.error("must be a JSON object") }
-  for name in ["case", "case_status"] {
-    if object.get(name) is some(field) { fail field.error("is already there, and can't change") }
+  entry = Entry {
+    time: read_time(object.at("time")),
+    event: read_event(object, default_uncertainty),
   }
 
+  if entry.event is not :repair_of(_) { refuse_if_present(object, "case") }
+  refuse_if_present(object, "case_status")
+  entry
+}
+
+fn refuse_if_present(object: json.Node, name: Str) {
+  if object.get(name) is some(field) { fail field.error("is already there, and can't change") }
+}
+
+fn read_event(object: json.Node, default_uncertainty: Length) -> Event {
   kind = object.at("type")
-  Entry {
-    time: read_time(object.at("time")),
-    event: match kind.text() {
-      "report" => :report(read_sighting(object, default_uncertainty))
-      "repair" => :repair_at(read_sighting(object, default_uncertainty))
-      else => fail kind.error("must be report or repair")
-    },
+  match kind.text() {
+    "report" => :report(read_sighting(object, default_uncertainty))
+    "repair" if object.get("case") is some(number) => :repair_of(number.int())
+    "repair" => :repair_at(read_sighting(object, default_uncertainty))
+    else => fail kind.error("must be report or repair")
   }
 }
 
@@ -57,7 +66,8 @@ fn read_side(object: json.Node) -> Side? {
 }
 
 // The line isn't encoded again, so that the caller's own fields keep their exact spelling.
-pub fn stamped(line: Str, stamp: Stamp) -> Text {
+pub fn stamped(line: Str, event: Event, stamp: Stamp) -> Text {
   members = line.trim_end().strip_suffix("}") else panic("the line was read as an object")
-  "{members},\"case\":{stamp.number},\"case_status\":\"{stamp.status.name}\"}"
+  number = if event is :repair_of(_) { "" } else { ",\"case\":{stamp.number}" }
+  "{members}{number},\"case_status\":\"{stamp.status.name}\"}"
 }

@@ -1,3 +1,5 @@
+import ./samples { seen_at }
+
 const start = `{"type":"report","time":"1970-01-01T01:00:00+01:00","lat":45,"lon":-93.5`
 
 fn sighting_with(members: Str) -> Sighting {
@@ -51,11 +53,26 @@ test "a number that isn't finite is refused" {
 }
 
 test "a line can't be stamped twice" {
-  expect problem(stamped(start + "}", Stamp { number: 1, status: :new }))
+  expect problem(stamped(start + "}", :report(seen_at(0)), Stamp { number: 1, status: :new }))
     == `"case": is already there, and can't change`
 }
 
+test "a repair that names its case keeps that number, and needs no position" {
+  line = `{"type":"repair","time":"1970-01-01T00:00:00Z","case":7}`
+  expect read(line, 0).event == :repair_of(7)
+  expect read(line.replace("7}", `7,"lat":1,"lon":2}`), 0).event == :repair_of(7)
+  output = stamped(line, :repair_of(7), Stamp { number: 7, status: :closed })
+  expect output == line.replace("7}", `7,"case_status":"closed"}`)
+  expect problem(output) == `"case_status": is already there, and can't change`
+  expect read(line.replace("7}", each("null}", `"7"}`, "7.5}")), 0) fails json.Error {
+    path: "case",
+    ..,
+  }
+}
+
 test "a stamp leaves the rest of the line as it was" {
-  expect stamped(` { "id": 1.50, "more": {"a":"\u00e9}"} } `, Stamp { number: 7, status: :repeat })
-    == ` { "id": 1.50, "more": {"a":"\u00e9}"} ,"case":7,"case_status":"repeat"}`
+  expect stamped(` { "id": 1.50, "more": {"a":"\u00e9}"} } `, :report(seen_at(0)), Stamp {
+    number: 7,
+    status: :repeat,
+  }) == ` { "id": 1.50, "more": {"a":"\u00e9}"} ,"case":7,"case_status":"repeat"}`
 }

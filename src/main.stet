@@ -37,9 +37,10 @@ fn stamp_line(edit book: Casebook, bytes: [u8], default_uncertainty: Length) -> 
   stamp = match entry.event {
     :report(sighting) => book.report(sighting)
     :repair_at(sighting) => book.repair_at(sighting)
+    :repair_of(number) => book.repair_of(number)
   }
 
-  lines.stamped(line, stamp)
+  lines.stamped(line, entry.event, stamp)
 }
 
 fn report_bad_line(line_number: Int, problem: Str) -> u8 {

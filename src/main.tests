@@ -77,6 +77,7 @@ test "a bad line ends the run, after the lines before it are written" with scena
   (bad, problem) = each(
     (concat([report(1, 0)]), "its time is before the previous line's"),
     (concat([report(2, 0, `,"case":9`)]), `"case": is already there, and can't change`),
+    (concat([line_for("repair", 2, 0, `,"case":2`)]), "no case has had that number"),
     (concat(["\{}"]), `"time": is needed`),
     (List.filled(1, u8(0xff)), "it isn't UTF-8"),
   )
