@@ -54,7 +54,8 @@ test "a closed case is forgotten after the window, and its number isn't used aga
   book.advance_to(day(30))
   expect book.cases.size == 1
   book.advance_to(day(30) + 1us)
-  expect book.cases.is_empty()
+  expect book.cases.is_empty() and book.recent_repairs.is_empty()
+  expect book.grid.near(seen_at(0).point).is_empty()
   expect book.report(seen_at(0)) == Stamp { number: 2, status: :new }
 }
 
