@@ -1,6 +1,7 @@
 // The cases that are remembered, and the choice of a case for each report and repair.
 import ./grid { Grid }
 import ./holes { Hole, Reach, Sighting }
+import ./rules { may_share_a_case }
 
 pub type Status = new | repeat | possible_failed_patch | closed | forgotten
 pub data Stamp { number: Int, status: Status }
@@ -22,6 +23,25 @@ pub type Casebook {
   last_number: Int = 0,
   grid: Grid,                               // the cases by their first locations
   recent_repairs: Deque<Repair> = Deque(),  // oldest first
+
+  // For each number that was ever given, from 1 up, the sightings that were stamped with it.
+  history: ProofOnly<List<List<Sighting>>> = proof_only([]),
+}
+  claim every sightings in @history { may_share_a_case(sightings, @reach.max_radius) }
+  claim @history.size == @last_number
+  claim every number, case in @cases {
+    1 <= number <= @last_number and case.hole.sightings == @history[number - 1]
+  }
+
+// The sighting was added under this number, which was either given before or is the next one, and
+// nothing else in the history changed.
+spec fn was_filed(before: Casebook, after: Casebook, number: Int, sighting: Sighting) -> Bool {
+  if 1 <= number <= before.history.size {
+    after.history
+      == before.history.with_item_at(number - 1, before.history[number - 1] + [sighting])
+  } else {
+    number == before.history.size + 1 and after.history == before.history + [[sighting]]
+  }
 }
 
 // This is before the year 0, so no line's time is earlier.
@@ -32,6 +52,8 @@ pub fn Casebook.new(reach: Reach, patch_window: Duration) -> Casebook {
 }
 
 pub fn Casebook.advance_to(edit self, time: Moment) {
+  claim @history == old @history
+
   if time < @now { fail Refusal.out_of_order }
   @now = time
   while @recent_repairs.first() is some(oldest)
@@ -50,9 +72,11 @@ fn Casebook.forget_if_stale(edit self, number: Int) {
 }
 
 pub fn Casebook.report(edit self, sighting: Sighting) -> Stamp {
-  number = @nearest_fit(sighting) else return Stamp { number: @start_case(sighting), status: :new }
+  claim was_filed(old self, self, result.number, sighting)
+
+  (number, is_new) = @file(sighting)
+  if is_new { return Stamp { number, status: :new } }
   edit case = @cases[number]
-  case.hole.add(sighting)
   case.is_open = true
   is_patched = is_recent(case.repaired_at, @now, @patch_window)
   Stamp { number, status: if is_patched { :possible_failed_patch } else { :repeat } }
@@ -61,12 +85,15 @@ pub fn Casebook.report(edit self, sighting: Sighting) -> Stamp {
 // A closed case can be the nearest, so a notice that's sent twice doesn't close a neighbor. A hole
 // that nobody reported gets a case too, since its patch may fail.
 pub fn Casebook.repair_at(edit self, sighting: Sighting) -> Stamp {
-  number = @nearest_fit(sighting) else @start_case(sighting)
-  @cases[number].hole.add(sighting)
+  claim was_filed(old self, self, result.number, sighting)
+
+  (number, _) = @file(sighting)
   @close(number)
 }
 
 pub fn Casebook.repair_of(edit self, number: Int) -> Stamp {
+  claim @history == old @history
+
   if not 1 <= number <= @last_number { fail Refusal.no_such_case }
   if @cases.has(number) { @close(number) } else { Stamp { number, status: :forgotten } }
 }
@@ -83,8 +110,22 @@ fn is_recent(repaired_at: Moment?, now: Moment, patch_window: Duration) -> Bool 
   repaired_at is some(time) and now - time <= patch_window
 }
 
+// Adds the sighting to its case. Returns the case's number, and whether the case is new.
+fn Casebook.file(edit self, sighting: Sighting) -> (Int, Bool) {
+  claim was_filed(old self, self, result.0, sighting)
+
+  number = @nearest_fit(sighting) else return (@start_case(sighting), true)
+  @cases[number].hole.add(sighting)
+  @history = proof_only(@history.with_item_at(number - 1, @history[number - 1] + [sighting]))
+  (number, false)
+}
+
 // A tie goes to the older case.
 fn Casebook.nearest_fit(self, sighting: Sighting) -> Int? {
+  claim if result is some(number) {
+    @cases.has(number) and @cases[number].hole.fits(sighting, @reach)
+  }
+
   @grid.near(sighting.point)
     .filter(number => @cases[number].hole.fits(sighting, @reach))
     .min_by(number => (sighting.point.squared_distance(@cases[number].hole.best_point), number))
@@ -92,6 +133,7 @@ fn Casebook.nearest_fit(self, sighting: Sighting) -> Int? {
 
 fn Casebook.start_case(edit self, sighting: Sighting) -> Int {
   @last_number += 1
+  @history = proof_only(@history + [[sighting]])
   @cases[@last_number] = Case { hole: Hole(sighting) }
   @grid.add(@last_number, sighting.point)
   @last_number

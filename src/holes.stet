@@ -1,5 +1,6 @@
 // What's known of one hole, and whether another sighting could be of the same one.
 import ./geo { Length, Point }
+import ./rules { may_share_a_case }
 import ./sides { Side }
 import ./streets { Street }
 
@@ -23,19 +24,39 @@ pub type Hole {
 
   // Every side is kept, or a chain of slight turns could lead to the other side of the road.
   pub readonly sides: List<Side>,
+
+  pub readonly sightings: ProofOnly<List<Sighting>>,
 }
+  claim @sightings.size > 0 and @sightings[0].point == @first_point
+  claim every sighting in @sightings {
+    if sighting.side is some(side) { @sides.has(side) }
+  }
+  claim every sighting in @sightings {
+    if sighting.street is some(named) {
+      @street is some(known)
+        and known.name == named.name
+        and (named.kind is none or known.kind == named.kind)
+    }
+  }
 
 pub fn Hole.new(first: Sighting) -> Hole {
+  claim result.sightings == [first] and result.first_point == first.point
+
   Hole {
     first_point: first.point,
     best_point: first.point,
     uncertainty: first.uncertainty,
     street: first.street,
     sides: if first.side is some(side) { [side] } else { [] },
+    sightings: proof_only([first]),
   }
 }
 
 pub fn Hole.fits(self, sighting: Sighting, reach: Reach) -> Bool {
+  claim if result and may_share_a_case(@sightings, reach.max_radius) {
+    may_share_a_case(@sightings + [sighting], reach.max_radius)
+  }
+
   sighting.point.is_within(reach.max_radius, @first_point)
     and sighting.point.is_within(@uncertainty + sighting.uncertainty + reach.tolerance, @best_point)
     and streets.could_be_same(@street, sighting.street)
@@ -43,6 +64,10 @@ pub fn Hole.fits(self, sighting: Sighting, reach: Reach) -> Bool {
 }
 
 pub fn Hole.add(edit self, sighting: Sighting) {
+  proved require streets.could_be_same(@street, sighting.street)
+  claim @sightings == old @sightings + [sighting] and @first_point == old @first_point
+
+  @sightings = proof_only(@sightings + [sighting])
   if sighting.uncertainty < @uncertainty {
     @best_point = sighting.point
     @uncertainty = sighting.uncertainty
