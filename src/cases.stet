@@ -32,6 +32,12 @@ pub type Casebook {
   claim every number, case in @cases {
     1 <= number <= @last_number and case.hole.sightings == @history[number - 1]
   }
+  claim @grid.radius == @reach.max_radius
+  claim every number, case in @cases { @grid.holds(number, case.hole.first_point) }
+
+spec fn Casebook.has_fit(self, sighting: Sighting) -> Bool {
+  any _, case in @cases { case.hole.fits(sighting, @reach) }
+}
 
 // The sighting was added under this number, which was either given before or is the next one, and
 // nothing else in the history changed.
@@ -74,6 +80,10 @@ fn Casebook.forget_if_stale(edit self, number: Int) {
 pub fn Casebook.report(edit self, sighting: Sighting) -> Stamp {
   claim was_filed(old self, self, result.number, sighting)
 
+  // A report gets a new number only if it fits no case that's remembered.
+  claim (result.status == :new) == not (old self).has_fit(sighting)
+  claim (result.status == :new) == not (old @cases).has(result.number)
+
   (number, is_new) = @file(sighting)
   if is_new { return Stamp { number, status: :new } }
   edit case = @cases[number]
@@ -113,6 +123,8 @@ fn is_recent(repaired_at: Moment?, now: Moment, patch_window: Duration) -> Bool 
 // Adds the sighting to its case. Returns the case's number, and whether the case is new.
 fn Casebook.file(edit self, sighting: Sighting) -> (Int, Bool) {
   claim was_filed(old self, self, result.0, sighting)
+  claim result.1 == not (old self).has_fit(sighting)
+  claim result.1 == not (old @cases).has(result.0)
 
   number = @nearest_fit(sighting) else return (@start_case(sighting), true)
   @cases[number].hole.add(sighting)
@@ -122,6 +134,7 @@ fn Casebook.file(edit self, sighting: Sighting) -> (Int, Bool) {
 
 // A tie goes to the older case.
 fn Casebook.nearest_fit(self, sighting: Sighting) -> Int? {
+  claim (result is not none) == @has_fit(sighting)
   claim if result is some(number) {
     @cases.has(number) and @cases[number].hole.fits(sighting, @reach)
   }

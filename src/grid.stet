@@ -1,5 +1,6 @@
 // Finds the cases near a point without looking at the rest of the city.
-import ./geo { Length, Point }
+import ./geo { Coordinate, Length, Point }
+import ./rules { are_within }
 
 // The cells are cubes just wide enough that a search touches at most two along each axis.
 type Cell = (Int, Int, Int)
@@ -8,11 +9,28 @@ pub type Grid { pub readonly radius: Length, cells: Map<Cell, List<Int>> = Map()
 
 pub fn Grid.new(radius: Length) -> Grid { Grid { radius } }
 
+pub spec fn Grid.holds(self, number: Int, point: Point) -> Bool {
+  @cells.get(cell_of(point, @radius)) is some(numbers) and numbers.has(number)
+}
+
 pub fn Grid.add(edit self, number: Int, point: Point) {
+  claim @holds(number, point)
+  claim every other: Int {
+    every place: Point {
+      if (old self).holds(other, place) { @holds(other, place) }
+    }
+  }
+
   @cells.get_or_insert(cell_of(point, @radius), []).push(number)
 }
 
 pub fn Grid.remove(edit self, number: Int, point: Point) {
+  claim every other: Int {
+    every place: Point {
+      if other != number and (old self).holds(other, place) { @holds(other, place) }
+    }
+  }
+
   cell = cell_of(point, @radius)
   @cells[cell].retain(other => other != number)
   if @cells[cell].is_empty() { @cells.swap_remove(cell) }
@@ -20,16 +38,64 @@ pub fn Grid.remove(edit self, number: Int, point: Point) {
 
 // Returns every number within the radius of the point, and maybe some that are farther.
 pub fn Grid.near(self, point: Point) -> List<Int> {
-  var found = List<Int>()
-  for x in slot(point.x - @radius, @radius)..=slot(point.x + @radius, @radius) {
-    for y in slot(point.y - @radius, @radius)..=slot(point.y + @radius, @radius) {
-      for z in slot(point.z - @radius, @radius)..=slot(point.z + @radius, @radius) {
-        if @cells.get((x, y, z)) is some(numbers) { found.extend(numbers) }
-      }
+  claim every number: Int {
+    every place: Point {
+      if @holds(number, place) and are_within(@radius, point, place) { result.has(number) }
     }
   }
 
-  found
+  cells_near(point, @radius).flat_map(cell => @cells.get(cell) else [])
+}
+
+fn cells_near(point: Point, radius: Length) -> List<Cell> {
+  claim every place: Point {
+    if are_within(radius, point, place) { result.has(cell_of(place, radius)) }
+  }
+
+  prove every place: Point {
+    if are_within(radius, point, place) { are_in_a_cube(radius, point, place) }
+  } by {
+    ball_is_in_cube(radius, point, place)
+  }
+
+  combinations(
+    slots_near(point.x, radius),
+    slots_near(point.y, radius),
+    slots_near(point.z, radius),
+  )
+}
+
+fn combinations(xs: [Int], ys: [Int], zs: [Int]) -> List<Cell> {
+  claim every x in xs {
+    every y in ys {
+      every z in zs { result.has((x, y, z)) }
+    }
+  }
+
+  xs.flat_map(x => ys.flat_map(y => zs.map(z => (x, y, z))))
+}
+
+spec fn are_in_a_cube(radius: Int, a: Point, b: Point) -> Bool {
+  (a.x - b.x).abs() <= radius and (a.y - b.y).abs() <= radius and (a.z - b.z).abs() <= radius
+}
+
+proof fn ball_is_in_cube(radius: Length, a: Point, b: Point) {
+  claim if are_within(radius, a, b) { are_in_a_cube(radius, a, b) }
+}
+
+fn slots_near(center: Coordinate, radius: Length) -> List<Int> {
+  claim every other: Coordinate {
+    if (center - other).abs() <= radius { result.has(slot(other, radius)) }
+  }
+
+  low = slot(center - radius, radius)
+  high = slot(center + radius, radius)
+  prove high <= low + 1
+  prove every other: Coordinate {
+    if (center - other).abs() <= radius { low <= slot(other, radius) <= high }
+  }
+
+  if low == high { [low] } else { [low, high] }
 }
 
 fn cell_of(point: Point, radius: Length) -> Cell {
