@@ -35,6 +35,33 @@ pub type Casebook {
   claim @grid.radius == @reach.max_radius
   claim every number, case in @cases { @grid.holds(number, case.hole.first_point) }
 
+  // Every closed case has its turn in the queue.
+  claim every number, case in @cases {
+    case.is_open
+      or (case.repaired_at is some(time) and @recent_repairs.items().has(Repair { time, number }))
+  }
+  claim is_in_order(@recent_repairs.items(), @now)
+
+spec fn is_in_order(repairs: [Repair], now: Moment) -> Bool {
+  every j in 0..repairs.size {
+    repairs[j].time <= now and every i in 0..j { repairs[i].time <= repairs[j].time }
+  }
+}
+
+spec fn Casebook.was_just_repaired(self, case: Case) -> Bool {
+  case.repaired_at is some(time) and @now.micros() - time.micros() <= @patch_window.micros()
+}
+
+spec fn changes_only(number: Int, before: Casebook, after: Casebook) -> Bool {
+  every other: Int {
+    other == number or after.cases.get(other) == before.cases.get(other)
+  }
+}
+
+spec fn Casebook.has_just_closed(self, number: Int) -> Bool {
+  @cases.get(number) is some(case) and not case.is_open and case.repaired_at == @now
+}
+
 spec fn Casebook.has_fit(self, sighting: Sighting) -> Bool {
   any _, case in @cases { case.hole.fits(sighting, @reach) }
 }
@@ -58,7 +85,19 @@ pub fn Casebook.new(reach: Reach, patch_window: Duration) -> Casebook {
 }
 
 pub fn Casebook.advance_to(edit self, time: Moment) {
+  claim fails == (time < old @now)
   claim @history == old @history
+
+  // A case is forgotten exactly when it's closed and its repair is no longer recent.
+  claim if succeeds {
+    @now == time and every number, case in old @cases {
+      if case.is_open or @was_just_repaired(case) {
+        @cases.get(number) == case
+      } else {
+        not @cases.has(number)
+      }
+    }
+  }
 
   if time < @now { fail Refusal.out_of_order }
   @now = time
@@ -84,6 +123,13 @@ pub fn Casebook.report(edit self, sighting: Sighting) -> Stamp {
   claim (result.status == :new) == not (old self).has_fit(sighting)
   claim (result.status == :new) == not (old @cases).has(result.number)
 
+  claim (result.status == :possible_failed_patch)
+    == ((old @cases).get(result.number) is some(case) and @was_just_repaired(case))
+  claim @cases.get(result.number) is some(case)
+    and case.is_open
+    and case.repaired_at == (old @cases).get(result.number)?.repaired_at
+  claim changes_only(result.number, old self, self)
+
   (number, is_new) = @file(sighting)
   if is_new { return Stamp { number, status: :new } }
   edit case = @cases[number]
@@ -96,6 +142,7 @@ pub fn Casebook.report(edit self, sighting: Sighting) -> Stamp {
 // that nobody reported gets a case too, since its patch may fail.
 pub fn Casebook.repair_at(edit self, sighting: Sighting) -> Stamp {
   claim was_filed(old self, self, result.number, sighting)
+  claim @has_just_closed(result.number) and changes_only(result.number, old self, self)
 
   (number, _) = @file(sighting)
   @close(number)
@@ -103,6 +150,10 @@ pub fn Casebook.repair_at(edit self, sighting: Sighting) -> Stamp {
 
 pub fn Casebook.repair_of(edit self, number: Int) -> Stamp {
   claim @history == old @history
+  claim fails == not (1 <= number <= @history.size)
+  claim if succeeds { result.number == number }
+  claim if (old @cases).has(number) { @has_just_closed(number) }
+  claim changes_only(number, old self, self)
 
   if not 1 <= number <= @last_number { fail Refusal.no_such_case }
   if @cases.has(number) { @close(number) } else { Stamp { number, status: :forgotten } }
