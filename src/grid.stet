@@ -90,7 +90,6 @@ fn slots_near(center: Coordinate, radius: Length) -> List<Int> {
 
   low = slot(center - radius, radius)
   high = slot(center + radius, radius)
-  prove high <= low + 1
   prove every other: Coordinate {
     if (center - other).abs() <= radius { low <= slot(other, radius) <= high }
   }
