@@ -42,41 +42,6 @@ pub type Casebook {
   }
   claim is_in_order(@recent_repairs.items(), @now)
 
-spec fn is_in_order(repairs: [Repair], now: Moment) -> Bool {
-  every j in 0..repairs.size {
-    repairs[j].time <= now and every i in 0..j { repairs[i].time <= repairs[j].time }
-  }
-}
-
-spec fn Casebook.was_just_repaired(self, case: Case) -> Bool {
-  case.repaired_at is some(time) and @now.micros() - time.micros() <= @patch_window.micros()
-}
-
-spec fn changes_only(number: Int, before: Casebook, after: Casebook) -> Bool {
-  every other: Int {
-    other == number or after.cases.get(other) == before.cases.get(other)
-  }
-}
-
-spec fn Casebook.has_just_closed(self, number: Int) -> Bool {
-  @cases.get(number) is some(case) and not case.is_open and case.repaired_at == @now
-}
-
-spec fn Casebook.has_fit(self, sighting: Sighting) -> Bool {
-  any _, case in @cases { case.hole.fits(sighting, @reach) }
-}
-
-// The sighting was added under this number, which was either given before or is the next one, and
-// nothing else in the history changed.
-spec fn was_filed(before: Casebook, after: Casebook, number: Int, sighting: Sighting) -> Bool {
-  if 1 <= number <= before.history.size {
-    after.history
-      == before.history.with_item_at(number - 1, before.history[number - 1] + [sighting])
-  } else {
-    number == before.history.size + 1 and after.history == before.history + [[sighting]]
-  }
-}
-
 // This is before the year 0, so no line's time is earlier.
 const earliest = Moment.from_seconds(-100_000_000_000)
 
@@ -201,4 +166,41 @@ fn Casebook.start_case(edit self, sighting: Sighting) -> Int {
   @cases[@last_number] = Case { hole: Hole(sighting) }
   @grid.add(@last_number, sighting.point)
   @last_number
+}
+
+// The rest are terms for the claims above.
+
+spec fn is_in_order(repairs: [Repair], now: Moment) -> Bool {
+  every j in 0..repairs.size {
+    repairs[j].time <= now and every i in 0..j { repairs[i].time <= repairs[j].time }
+  }
+}
+
+spec fn Casebook.was_just_repaired(self, case: Case) -> Bool {
+  case.repaired_at is some(time) and @now.micros() - time.micros() <= @patch_window.micros()
+}
+
+spec fn changes_only(number: Int, before: Casebook, after: Casebook) -> Bool {
+  every other: Int {
+    other == number or after.cases.get(other) == before.cases.get(other)
+  }
+}
+
+spec fn Casebook.has_just_closed(self, number: Int) -> Bool {
+  @cases.get(number) is some(case) and not case.is_open and case.repaired_at == @now
+}
+
+spec fn Casebook.has_fit(self, sighting: Sighting) -> Bool {
+  any _, case in @cases { case.hole.fits(sighting, @reach) }
+}
+
+// The sighting was added under this number, which was either given before or is the next one, and
+// nothing else in the history changed.
+spec fn was_filed(before: Casebook, after: Casebook, number: Int, sighting: Sighting) -> Bool {
+  if 1 <= number <= before.history.size {
+    after.history
+      == before.history.with_item_at(number - 1, before.history[number - 1] + [sighting])
+  } else {
+    number == before.history.size + 1 and after.history == before.history + [[sighting]]
+  }
 }
