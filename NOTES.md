@@ -24,3 +24,17 @@ SPEC.md leaves these open. Each says what the program does meanwhile.
 6. An open case is never forgotten, and a closed one is forgotten once its repair is no longer
    recent.
 7. No report is lost or altered: each comes out as it went in, with only its stamp added.
+
+## Other rules
+- Blank lines are dropped, and so are a byte-order mark and whitespace at the end of a line.
+- An optional field that's null, and a blank street or direction, count as missing.
+- A direction that can't be read is a bad line, and so is a repair of a number that was never given.
+- A line that already has `case_status` is refused, and so is a report that has `case`.
+- A repair that has both `case` and a position goes by `case` alone.
+- A repair by position is matched as a report is, and closes one case. With no direction, that may
+  be the one across the road. If the nearest is closed already, its recent period starts again.
+- Lines with the same time are taken in the order given.
+- A day is 24 hours, and a report at the very end of the period is still a possible failed patch.
+- Of two equally precise locations in a case, the earlier is used.
+- Reports at a corner that name different streets get different cases. Misspellings aren't mended.
+- A distance is 0 to 10,000 km, and is rounded to centimeters. `--patch-days` is 0 to 65,535.
