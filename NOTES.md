@@ -26,7 +26,8 @@ SPEC.md leaves these open. Each says what the program does meanwhile.
 7. No report is lost or altered: each comes out as it went in, with only its stamp added.
 
 ## Other rules
-- Blank lines are dropped, and so are a byte-order mark and whitespace at the end of a line.
+- Blank lines are dropped, and so are byte-order marks at the start of any line and whitespace at
+  its end.
 - An optional field that's null, and a blank street or direction, count as missing.
 - A direction that can't be read is a bad line, and so is a repair of a number that was never given.
 - A line that already has `case_status` is refused, and so is a report that has `case`.

@@ -10,6 +10,16 @@ import ./streets { Street }
 pub type Event = report(Sighting) | repair_at(Sighting) | repair_of(case_number: Int)
 pub data Entry { time: Moment, event: Event }
 
+const byte_order_mark = "\u{feff}"
+
+// Exports that are joined into one log each bring their own mark, and an empty one brings only
+// that.
+pub fn without_marks(line: [u8]) -> [u8] {
+  var rest = line
+  while rest.strip_prefix(byte_order_mark) is some(shorter) { rest = shorter }
+  rest
+}
+
 pub fn read(line: Str, default_uncertainty: Length) -> Entry {
   doc = json.parse(line)
   object = doc.root()

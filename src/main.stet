@@ -58,8 +58,9 @@ fn main() -> u8 {
   // A bad line ends the run. If it were skipped and mended later, the lines after it would get
   // other numbers in the next run.
   var book = Casebook(reach, 24h * options.patch_days), line_number = 0
-  io.reader_or_stdin(options.file?.path()).each_line(line => {
+  io.reader_or_stdin(options.file?.path()).each_line(raw_line => {
     line_number += 1
+    line = lines.without_marks(raw_line)
     if not line.trim().is_empty() {
       Console.print(stamp_line(edit book, line, default_uncertainty))
     }

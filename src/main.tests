@@ -73,6 +73,17 @@ test "it reads a file or standard input, and skips blank lines" with scenarios {
   })
 }
 
+test "exports that each begin with a byte-order mark can be joined" with scenarios {
+  mark = "\u{feff}"
+  empty_export = each("", mark, "{mark}\r\n")
+  line = report(1, 0, ",\"note\":\"this {mark} stays\"")
+  export = "{empty_export}{mark}{line}\n"
+  with_tool(() => {
+    expect run_command("", input: export + export + empty_export)
+      == CommandResult { stdout: with_stamp(line, 1, "new") + with_stamp(line, 1, "repeat") }
+  })
+}
+
 test "a bad line ends the run, after the lines before it are written" with scenarios {
   (bad, problem) = each(
     (concat([report(1, 0)]), "its time is before the previous line's"),
