@@ -47,8 +47,8 @@ fn report_bad_line(line_number: Int, problem: Str) -> u8 {
   io.report(1, "potholes: line {line_number}: {system.unquoted_line(problem)}")
 }
 
-fn main() -> u8 {
-  options = cli.read<Options>("potholes") catch e { return cli.report(e) }
+// Returns the exit code.
+fn stamp_input(options: Options) -> u8 {
   default_uncertainty = geo.length(options.default_uncertainty)
   reach = Reach {
     max_radius: geo.length(options.max_radius),
@@ -73,6 +73,14 @@ fn main() -> u8 {
     }
   }
 
-  if Stdout.flush() is not :done { return io.report(3, "potholes: the output is incomplete") }
   0
+}
+
+fn main() -> u8 {
+  options = cli.read<Options>("potholes") catch e { return cli.report(e) }
+  exit_code = stamp_input(options)
+
+  // This outranks a bad line, whose code tells the caller that the lines before it were written.
+  if Stdout.flush() is not :done { return io.report(3, "potholes: the output is incomplete") }
+  exit_code
 }

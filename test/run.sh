@@ -34,4 +34,10 @@ if [ -w /dev/full ]; then
   expect_exit 3 sh -c '"$PROGRAM" in > /dev/full'
   expect_exit 3 sh -c '"$PROGRAM" < in > /dev/full'
   expect_text err 'the output is incomplete'
+
+  # A bad line doesn't hide the loss of the lines before it.
+  echo '{}' >> in
+  expect_exit 3 sh -c '"$PROGRAM" in > /dev/full'
+  expect_text err 'line 3'
+  expect_text err 'the output is incomplete'
 fi
