@@ -1,7 +1,7 @@
 // The cases that are remembered, and the choice of a case for each report and repair.
 import ./grid { Grid }
 import ./holes { Hole, Reach, Sighting }
-import ./rules { may_share_a_case }
+import ./rules { fits_with, may_share_a_case }
 
 pub type Status = new | repeat | possible_failed_patch | closed | forgotten
 pub data Stamp { number: Int, status: Status }
@@ -191,7 +191,7 @@ spec fn Casebook.has_just_closed(self, number: Int) -> Bool {
 }
 
 spec fn Casebook.has_fit(self, sighting: Sighting) -> Bool {
-  any _, case in @cases { case.hole.fits(sighting, @reach) }
+  any number, _ in @cases { fits_with(@history[number - 1], sighting, @reach) }
 }
 
 // The sighting was added under this number, which was either given before or is the next one, and

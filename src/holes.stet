@@ -1,6 +1,6 @@
 // What's known of one hole, and whether another sighting could be of the same one.
 import ./geo { Length, Point }
-import ./rules { may_share_a_case }
+import ./rules { fits_with, may_share_a_case, most_precise_index }
 import ./sides { Side }
 import ./streets { Street }
 
@@ -28,6 +28,14 @@ pub type Hole {
   pub readonly sightings: ProofOnly<List<Sighting>>,
 }
   claim @sightings.size > 0 and @sightings[0].point == @first_point
+  claim @sightings[most_precise_index(@sightings)].point == @best_point
+  claim @sightings[most_precise_index(@sightings)].uncertainty == @uncertainty
+
+  // The sides and the street say all that the sightings do, and no more.
+  claim every side in @sides {
+    any sighting in @sightings { sighting.side == side }
+  }
+  claim @street is none or any sighting in @sightings { sighting.street == @street }
   claim every sighting in @sightings {
     if sighting.side is some(side) { @sides.has(side) }
   }
@@ -53,6 +61,7 @@ pub fn Hole.new(first: Sighting) -> Hole {
 }
 
 pub fn Hole.fits(self, sighting: Sighting, reach: Reach) -> Bool {
+  claim result == fits_with(@sightings, sighting, reach)
   claim if result and may_share_a_case(@sightings, reach.max_radius) {
     may_share_a_case(@sightings + [sighting], reach.max_radius)
   }

@@ -1,11 +1,14 @@
-// What has to be true of the lines that share a case number. Only claims use this, and it calls
-// none of the code that it judges.
+// Which lines may share a case number, and which have to. Only claims use this, and it calls none
+// of the code that it judges.
 import ./geo { Point }
-import ./holes { Sighting }
+import ./holes { Reach, Sighting }
+
+pub spec fn squared_gap(a: Point, b: Point) -> Int {
+  (a.x - b.x) * (a.x - b.x) + (a.y - b.y) * (a.y - b.y) + (a.z - b.z) * (a.z - b.z)
+}
 
 pub spec fn are_within(radius: Int, a: Point, b: Point) -> Bool {
-  (a.x - b.x) * (a.x - b.x) + (a.y - b.y) * (a.y - b.y) + (a.z - b.z) * (a.z - b.z)
-    <= radius * radius
+  squared_gap(a, b) <= radius * radius
 }
 
 // The eight compass points are listed in order, so two to six steps is a right angle or more.
@@ -29,4 +32,28 @@ pub spec fn may_share_a_case(sightings: [Sighting], max_radius: Int) -> Bool {
       not are_on_opposite_sides(a, b) and not are_on_different_streets(a, b)
     }
   }
+}
+
+// The position of the sighting with the least uncertainty, or of the earliest in a tie.
+pub spec fn most_precise_index(sightings: [Sighting]) -> Int {
+  claim if sightings.size > 0 {
+    0 <= result < sightings.size
+      and (every other in sightings { sightings[result].uncertainty <= other.uncertainty })
+      and every i in 0..result { sightings[result].uncertainty < sightings[i].uncertainty }
+  }
+
+  last = sightings.size - 1
+  if last <= 0 { return 0 }
+  best = most_precise_index(sightings[..last])
+  if sightings[last].uncertainty < sightings[best].uncertainty { last } else { best }
+}
+
+// README.md's four conditions for a line to fit a case that has these lines.
+pub spec fn fits_with(sightings: [Sighting], next: Sighting, reach: Reach) -> Bool {
+  if sightings.size == 0 { return false }
+  best = sightings[most_precise_index(sightings)]
+  are_within(reach.max_radius, next.point, sightings[0].point)
+    and are_within(best.uncertainty + next.uncertainty + reach.tolerance, next.point, best.point)
+    and (every earlier in sightings { not are_on_different_streets(earlier, next) })
+    and every earlier in sightings { not are_on_opposite_sides(earlier, next) }
 }
