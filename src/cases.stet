@@ -1,7 +1,7 @@
 // The cases that are remembered, and the choice of a case for each report and repair.
 import ./grid { Grid }
 import ./holes { Hole, Reach, Sighting }
-import ./rules { fits_with, may_share_a_case }
+import ./rules { fits_with, may_share_a_case, most_precise_index, squared_gap }
 
 pub type Status = new | repeat | possible_failed_patch | closed | forgotten
 pub data Stamp { number: Int, status: Status }
@@ -83,6 +83,7 @@ fn Casebook.forget_if_stale(edit self, number: Int) {
 
 pub fn Casebook.report(edit self, sighting: Sighting) -> Stamp {
   claim was_filed(old self, self, result.number, sighting)
+  claim (old self).is_right_case(result.number, sighting)
 
   // A report gets a new number only if it fits no case that's remembered.
   claim (result.status == :new) == not (old self).has_fit(sighting)
@@ -107,6 +108,7 @@ pub fn Casebook.report(edit self, sighting: Sighting) -> Stamp {
 // that nobody reported gets a case too, since its patch may fail.
 pub fn Casebook.repair_at(edit self, sighting: Sighting) -> Stamp {
   claim was_filed(old self, self, result.number, sighting)
+  claim (old self).is_right_case(result.number, sighting)
   claim @has_just_closed(result.number) and changes_only(result.number, old self, self)
 
   (number, _) = @file(sighting)
@@ -139,6 +141,7 @@ fn is_recent(repaired_at: Moment?, now: Moment, patch_window: Duration) -> Bool 
 // Adds the sighting to its case. Returns the case's number, and whether the case is new.
 fn Casebook.file(edit self, sighting: Sighting) -> (Int, Bool) {
   claim was_filed(old self, self, result.0, sighting)
+  claim (old self).is_right_case(result.0, sighting)
   claim result.1 == not (old self).has_fit(sighting)
   claim result.1 == not (old @cases).has(result.0)
 
@@ -148,12 +151,9 @@ fn Casebook.file(edit self, sighting: Sighting) -> (Int, Bool) {
   (number, false)
 }
 
-// A tie goes to the older case.
 fn Casebook.nearest_fit(self, sighting: Sighting) -> Int? {
   claim (result is not none) == @has_fit(sighting)
-  claim if result is some(number) {
-    @cases.has(number) and @cases[number].hole.fits(sighting, @reach)
-  }
+  claim if result is some(number) { @is_nearest_fit(number, sighting) }
 
   @grid.near(sighting.point)
     .filter(number => @cases[number].hole.fits(sighting, @reach))
@@ -190,8 +190,32 @@ spec fn Casebook.has_just_closed(self, number: Int) -> Bool {
   @cases.get(number) is some(case) and not case.is_open and case.repaired_at == @now
 }
 
+spec fn Casebook.is_fit(self, number: Int, sighting: Sighting) -> Bool {
+  @cases.has(number) and fits_with(@history[number - 1], sighting, @reach)
+}
+
 spec fn Casebook.has_fit(self, sighting: Sighting) -> Bool {
-  any number, _ in @cases { fits_with(@history[number - 1], sighting, @reach) }
+  any number, _ in @cases { @is_fit(number, sighting) }
+}
+
+spec fn Casebook.squared_gap_to(self, number: Int, sighting: Sighting) -> Int {
+  sightings = @history[number - 1]
+  squared_gap(sighting.point, sightings[most_precise_index(sightings)].point)
+}
+
+// A tie goes to the older case, which has the lower number.
+spec fn Casebook.is_nearest_fit(self, number: Int, sighting: Sighting) -> Bool {
+  @is_fit(number, sighting) and every other, _ in @cases {
+    if @is_fit(other, sighting) {
+      gap = @squared_gap_to(number, sighting)
+      other_gap = @squared_gap_to(other, sighting)
+      gap < other_gap or (gap == other_gap and number <= other)
+    }
+  }
+}
+
+spec fn Casebook.is_right_case(self, number: Int, sighting: Sighting) -> Bool {
+  if @has_fit(sighting) { @is_nearest_fit(number, sighting) } else { number == @history.size + 1 }
 }
 
 // The sighting was added under this number, which was either given before or is the next one, and
