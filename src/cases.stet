@@ -109,6 +109,7 @@ pub fn Casebook.report(edit self, sighting: Sighting) -> Stamp {
 pub fn Casebook.repair_at(edit self, sighting: Sighting) -> Stamp {
   claim was_filed(old self, self, result.number, sighting)
   claim (old self).is_right_case(result.number, sighting)
+  claim result.status == :closed
   claim @has_just_closed(result.number) and changes_only(result.number, old self, self)
 
   (number, _) = @file(sighting)
@@ -119,7 +120,12 @@ pub fn Casebook.repair_of(edit self, number: Int) -> Stamp {
   claim @history == old @history
   claim fails == not (1 <= number <= @history.size)
   claim if succeeds { result.number == number }
-  claim if (old @cases).has(number) { @has_just_closed(number) }
+  claim if (old @cases).has(number) {
+    succeeds and result.status == :closed and @has_just_closed(number)
+  } else {
+    identical(self, old self) and (fails or result.status == :forgotten)
+  }
+
   claim changes_only(number, old self, self)
 
   if not 1 <= number <= @last_number { fail Refusal.no_such_case }
