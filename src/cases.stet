@@ -42,16 +42,26 @@ pub type Casebook {
   }
   claim is_in_order(@recent_repairs.items(), @now)
 
+  // The claims here measure by these fields, so nothing may shift them.
+  claim every method { @reach == old @reach and @patch_window == old @patch_window }
+  claim every method except [advance_to] { @now == old @now }
+
+  claim every method { keeps_every_line(old @history, @history) }
+
 // This is before the year 0, so no line's time is earlier.
 const earliest = Moment.from_seconds(-100_000_000_000)
 
 pub fn Casebook.new(reach: Reach, patch_window: Duration) -> Casebook {
+  claim result.reach == reach and result.patch_window == patch_window
+  claim result.history.size == 0 and result.now == earliest
+
   Casebook { reach, patch_window, grid: Grid(reach.max_radius) }
 }
 
 pub fn Casebook.advance_to(edit self, time: Moment) {
   claim fails == (time < old @now)
   claim @history == old @history
+  claim every number, _ in @cases { (old @cases).has(number) }
 
   // A case is forgotten exactly when it's closed and its repair is no longer recent.
   claim if succeeds {
@@ -180,6 +190,10 @@ spec fn is_in_order(repairs: [Repair], now: Moment) -> Bool {
   every j in 0..repairs.size {
     repairs[j].time <= now and every i in 0..j { repairs[i].time <= repairs[j].time }
   }
+}
+
+spec fn keeps_every_line(before: [List<Sighting>], after: [List<Sighting>]) -> Bool {
+  before.size <= after.size and every i in 0..before.size { before[i].is_prefix_of(after[i]) }
 }
 
 spec fn Casebook.was_just_repaired(self, case: Case) -> Bool {
