@@ -1,5 +1,5 @@
 // The cases that are remembered, and the choice of a case for each report and repair.
-import ./grid { Grid }
+import ./grid { Cell, Grid }
 import ./holes { Hole, Reach, Sighting }
 import ./rules { fits_with, may_share_a_case, most_precise_index, squared_gap }
 
@@ -34,6 +34,15 @@ pub type Casebook {
   }
   claim @grid.radius == @reach.max_radius
   claim every number, case in @cases { @grid.holds(number, case.hole.first_point) }
+
+  // The grid has no forgotten case, so whatever a search finds can be looked up.
+  claim every number: Int {
+    every cell: Cell {
+      if @grid.is_in(number, cell) {
+        @cases.get(number) is some(case) and cell == @grid.cell_at(case.hole.first_point)
+      }
+    }
+  }
 
   // Every closed case has its turn in the queue.
   claim every number, case in @cases {
@@ -143,6 +152,8 @@ pub fn Casebook.repair_of(edit self, number: Int) -> Stamp {
 }
 
 fn Casebook.close(edit self, number: Int) -> Stamp {
+  proved require @cases.has(number)
+
   edit case = @cases[number]
   case.is_open = false
   case.repaired_at = @now

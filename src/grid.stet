@@ -3,21 +3,25 @@ import ./geo { Coordinate, Length, Point }
 import ./rules { are_within }
 
 // The cells are cubes just wide enough that a search touches at most two along each axis.
-type Cell = (Int, Int, Int)
+pub type Cell = (Int, Int, Int)
 
 pub type Grid { pub readonly radius: Length, cells: Map<Cell, List<Int>> = Map() }
 
 pub fn Grid.new(radius: Length) -> Grid { Grid { radius } }
 
-pub spec fn Grid.holds(self, number: Int, point: Point) -> Bool {
-  @cells.get(cell_of(point, @radius)) is some(numbers) and numbers.has(number)
+pub spec fn Grid.cell_at(self, point: Point) -> Cell { cell_of(point, @radius) }
+
+pub spec fn Grid.is_in(self, number: Int, cell: Cell) -> Bool {
+  @cells.get(cell) is some(numbers) and numbers.has(number)
 }
 
+pub spec fn Grid.holds(self, number: Int, point: Point) -> Bool { @is_in(number, @cell_at(point)) }
+
 pub fn Grid.add(edit self, number: Int, point: Point) {
-  claim @holds(number, point)
   claim every other: Int {
-    every place: Point {
-      if (old self).holds(other, place) { @holds(other, place) }
+    every cell: Cell {
+      @is_in(other, cell)
+        == ((old self).is_in(other, cell) or (other == number and cell == @cell_at(point)))
     }
   }
 
@@ -25,9 +29,11 @@ pub fn Grid.add(edit self, number: Int, point: Point) {
 }
 
 pub fn Grid.remove(edit self, number: Int, point: Point) {
+  proved require @holds(number, point)
   claim every other: Int {
-    every place: Point {
-      if other != number and (old self).holds(other, place) { @holds(other, place) }
+    every cell: Cell {
+      @is_in(other, cell)
+        == ((old self).is_in(other, cell) and not (other == number and cell == @cell_at(point)))
     }
   }
 
@@ -42,6 +48,10 @@ pub fn Grid.near(self, point: Point) -> List<Int> {
     every place: Point {
       if @holds(number, place) and are_within(@radius, point, place) { result.has(number) }
     }
+  }
+
+  claim every number in result {
+    any cell: Cell { @is_in(number, cell) }
   }
 
   cells_near(point, @radius).flat_map(cell => @cells.get(cell) else [])

@@ -2,6 +2,8 @@
 //
 // Exits with 1 at a bad line, with 2 for a bad option or input that can't be read, and with 3 if
 // output was lost.
+must only panic explicitly
+
 import cli
 import io
 import json
