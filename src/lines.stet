@@ -1,7 +1,7 @@
 // Reads a line of input, which is a JSON object, and adds the stamp to it.
 import json
 import time
-import ./cases { Stamp }
+import ./cases { Stamp, Status }
 import ./geo { Latitude, Length, Longitude, Meters, Point }
 import ./holes { Sighting }
 import ./sides { Direction, Side }
@@ -15,8 +15,15 @@ const byte_order_mark = "\u{feff}"
 // Exports that are joined into one log each bring their own mark, and an empty one brings only
 // that.
 pub fn without_marks(line: [u8]) -> [u8] {
+  claim result == after_marks(line)
+
   var rest = line
-  while rest.strip_prefix(byte_order_mark) is some(shorter) { rest = shorter }
+  while rest.strip_prefix(byte_order_mark) is some(shorter) {
+    invariant after_marks(rest) == after_marks(line)
+
+    rest = shorter
+  }
+
   rest
 }
 
@@ -77,7 +84,45 @@ fn read_side(object: json.Node) -> Side? {
 
 // The line isn't encoded again, so that the caller's own fields keep their exact spelling.
 pub fn stamped(line: Str, event: Event, stamp: Stamp) -> Text {
+  claim is_stamped(result, line, event, stamp)
+
   members = line.trim_end().strip_suffix("}") else panic("the line was read as an object")
   number = if event is :repair_of(_) { "" } else { ",\"case\":{stamp.number}" }
   "{members}{number},\"case_status\":\"{stamp.status.name}\"}"
+}
+
+// The rest are terms for claims.
+
+pub spec fn after_marks(line: [u8]) -> [u8] {
+  if line.size >= 3 and line[..3] == [0xef, 0xbb, 0xbf] { after_marks(line[3..]) } else { line }
+}
+
+pub spec fn is_blank(bytes: [u8]) -> Bool {
+  every byte in bytes { byte.is_space() }
+}
+
+spec fn word_for(status: Status) -> [u8] {
+  match status {
+    :new => "new"
+    :repeat => "repeat"
+    :possible_failed_patch => "possible_failed_patch"
+    :closed => "closed"
+    :forgotten => "forgotten"
+  }
+}
+
+// A repair that names its case has the number already.
+spec fn members_for(event: Event, stamp: Stamp) -> [u8] {
+  status = `,"case_status":"`.bytes + word_for(stamp.status) + ['"']
+  if event is :repair_of(_) { return status }
+  `,"case":`.bytes + signed_decimal(stamp.number) + status
+}
+
+// The output is the line, byte for byte, with the stamp before its closing brace.
+pub spec fn is_stamped(output: [u8], line: [u8], event: Event, stamp: Stamp) -> Bool {
+  any end in 0..line.size {
+    line[end] == '}'
+      and is_blank(line[end + 1..])
+      and output == line[..end] + members_for(event, stamp) + ['}']
+  }
 }
