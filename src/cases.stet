@@ -18,14 +18,14 @@ pub table Refusal | message: Str {
 pub type Casebook {
   reach: Reach,
   patch_window: Duration,  // how long a repair counts as recent
-  now: Moment = earliest,
+  pub readonly now: Moment = earliest,
   cases: Map<Int, Case> = Map(),
   last_number: Int = 0,
   grid: Grid,                               // the cases by their first locations
   recent_repairs: Deque<Repair> = Deque(),  // oldest first
 
   // For each number that was ever given, from 1 up, the sightings that were stamped with it.
-  history: ProofOnly<List<List<Sighting>>> = proof_only([]),
+  pub readonly history: ProofOnly<List<List<Sighting>>> = proof_only([]),
 }
   claim every sightings in @history { may_share_a_case(sightings, @reach.max_radius) }
   claim @history.size == @last_number
@@ -217,7 +217,7 @@ spec fn changes_only(number: Int, before: Casebook, after: Casebook) -> Bool {
   }
 }
 
-spec fn Casebook.has_just_closed(self, number: Int) -> Bool {
+pub spec fn Casebook.has_just_closed(self, number: Int) -> Bool {
   @cases.get(number) is some(case) and not case.is_open and case.repaired_at == @now
 }
 
@@ -251,7 +251,7 @@ spec fn Casebook.is_right_case(self, number: Int, sighting: Sighting) -> Bool {
 
 // The sighting was added under this number, which was either given before or is the next one, and
 // nothing else in the history changed.
-spec fn was_filed(before: Casebook, after: Casebook, number: Int, sighting: Sighting) -> Bool {
+pub spec fn was_filed(before: Casebook, after: Casebook, number: Int, sighting: Sighting) -> Bool {
   if 1 <= number <= before.history.size {
     after.history
       == before.history.with_item_at(number - 1, before.history[number - 1] + [sighting])

@@ -8,10 +8,10 @@ import cli
 import io
 import json
 import system
-import ./cases { Casebook }
+import ./cases { Casebook, Stamp }
 import ./geo { Length, Meters }
 import ./holes { Reach }
-import ./lines
+import ./lines { Entry }
 
 // Adds a case number to each pothole report, so that reports of the same hole share one.
 data Options {
@@ -33,6 +33,26 @@ Options is cli.Cli {
 type NotUtf8 {}
 
 fn stamp_line(edit book: Casebook, bytes: [u8], default_uncertainty: Length) -> Text {
+  // What's written is the line, with the casebook's one answer to it.
+  claim questions_asked() <= 1
+  claim if succeeds {
+    any lines.read(line, uncertainty) returned entry {
+      line.bytes == bytes and uncertainty == default_uncertainty and any stamp: Stamp {
+        was_answered(entry, stamp)
+          and is_on_record(old book, book, entry, stamp)
+          and lines.is_stamped(result, bytes, entry.event, stamp)
+      }
+    }
+  }
+
+  // A line is only refused if it can't be read, is out of order or names no case.
+  claim if fails {
+    bytes.utf8() is none
+      or lines.read failed _
+      or Casebook.advance_to failed _
+      or Casebook.repair_of failed _
+  }
+
   line = bytes.utf8() else fail NotUtf8 {}
   entry = lines.read(line, default_uncertainty)
   book.advance_to(entry.time)
@@ -85,4 +105,36 @@ fn main() -> u8 {
   // This outranks a bad line, whose code tells the caller that the lines before it were written.
   if Stdout.flush() is not :done { return io.report(3, "potholes: the output is incomplete") }
   exit_code
+}
+
+// The rest are terms for the claims above.
+
+spec fn questions_asked() -> Int {
+  Casebook.report.calls.size + Casebook.repair_at.calls.size + Casebook.repair_of.calls.size
+}
+
+// A casebook gave this stamp when it was asked about the entry, at the entry's time.
+spec fn was_answered(entry: Entry, stamp: Stamp) -> Bool {
+  match entry.event {
+    :report(sighting) => any Casebook.report(book, asked) returned answer {
+      book.now == entry.time and asked == sighting and answer == stamp
+    }
+    :repair_at(sighting) => any Casebook.repair_at(book, asked) returned answer {
+      book.now == entry.time and asked == sighting and answer == stamp
+    }
+    :repair_of(number) => any Casebook.repair_of(book, asked) returned answer {
+      book.now == entry.time and asked == number and answer == stamp
+    }
+  }
+}
+
+// The casebook that's kept for the next line has the entry under the stamp's number.
+spec fn is_on_record(before: Casebook, after: Casebook, entry: Entry, stamp: Stamp) -> Bool {
+  after.now == entry.time
+    and (stamp.status != :closed or after.has_just_closed(stamp.number))
+    and match entry.event {
+      :report(sighting) | :repair_at(sighting) =>
+        cases.was_filed(before, after, stamp.number, sighting)
+      :repair_of(number) => stamp.number == number and after.history == before.history
+    }
 }
