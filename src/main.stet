@@ -65,12 +65,38 @@ fn stamp_line(edit book: Casebook, bytes: [u8], default_uncertainty: Length) -> 
   lines.stamped(line, entry.event, stamp)
 }
 
+fn pass_line_on(edit book: Casebook, raw_line: [u8], default_uncertainty: Length) {
+  // Each line is printed once, with its stamp. Only a blank one is passed over in silence.
+  spec content = lines.after_marks(raw_line)
+  claim stamp_line.calls.size == if lines.is_blank(content) { 0 } else { 1 }
+  claim before stamp_line(asked, line, uncertainty) {
+    identical(asked, old book) and line == content and uncertainty == default_uncertainty
+  }
+
+  claim every stamp_line(_, _, _) returned text { io.printed() == text.bytes + ['\n'] }
+  claim fails == stamp_line failed _
+  claim if fails or lines.is_blank(content) { Console.print never called }
+  claim if lines.is_blank(content) { identical(book, old book) }
+
+  line = lines.without_marks(raw_line)
+  if not line.trim().is_empty() {
+    Console.print(stamp_line(edit book, line, default_uncertainty))
+  }
+}
+
 fn report_bad_line(line_number: Int, problem: Str) -> u8 {
   io.report(1, "potholes: line {line_number}: {system.unquoted_line(problem)}")
 }
 
 // Returns the exit code.
 fn stamp_input(options: Options) -> u8 {
+  claim never uses Stdout except [pass_line_on]
+  claim Casebook.new.calls.size == 1
+
+  // No line is passed on after a bad one, and the run then reports a failure.
+  claim before pass_line_on(_, _, _) { pass_line_on never failed }
+  claim if pass_line_on failed _ { result != 0 }
+
   default_uncertainty = geo.length(options.default_uncertainty)
   reach = Reach {
     max_radius: geo.length(options.max_radius),
@@ -80,12 +106,12 @@ fn stamp_input(options: Options) -> u8 {
   // A bad line ends the run. If it were skipped and mended later, the lines after it would get
   // other numbers in the next run.
   var book = Casebook(reach, 24h * options.patch_days), line_number = 0
-  io.reader_or_stdin(options.file?.path()).each_line(raw_line => {
+  io.reader_or_stdin(options.file?.path()).each_line(line => {
+    claim pass_line_on.calls.size == 1
+    claim before pass_line_on(_, passed, _) { passed == line }
+
     line_number += 1
-    line = lines.without_marks(raw_line)
-    if not line.trim().is_empty() {
-      Console.print(stamp_line(edit book, line, default_uncertainty))
-    }
+    pass_line_on(edit book, line, default_uncertainty)
   }) catch e {
     return match e {
       NotUtf8(_) => report_bad_line(line_number, "it isn't UTF-8")
