@@ -1,0 +1,47 @@
+// Runs whole logs through the real main, and judges them only by what it writes.
+import json
+import random
+import time
+import server/scenarios { CommandResult, run_command }
+import ./main
+
+const options = "--patch-days 2"
+
+// A few days of lines on one block, so that cases compete, are repaired and are forgotten.
+fn any_log(seed: u16) -> List<Text> {
+  var rng = random.new(seed), now = Moment.epoch()
+  List.filled_by(40, index => {
+    now += 24h * (rng.below(4) / 3)
+    start = "\{\"id\":{index},\"time\":\"{time.format(now)}\""
+    if index > 0 and rng.below(10) == 0 { return "{start},\"type\":\"repair\",\"case\":1}" }
+    kind = if rng.below(4) == 0 { "repair" } else { "report" }
+    place = "\"lat\":{45.0 + 0.002 * rng.float()},\"lon\":{-93.0 + 0.0003 * rng.float()}"
+    direction = ["", "N", "S"][rng.below(3)]
+    details = "\"uncertainty\":{rng.below(60)},\"direction\":\"{direction}\""
+    "{start},\"type\":\"{kind}\",{place},{details}}"
+  })
+}
+
+fn output_for(log: [Text]) -> List<Text> {
+  run = run_command(options, input: log.join("\n"))
+  expect run.exit_code == 0 and run.stderr == ""
+  run.stdout.lines().map(line => "{line}")
+}
+
+test "adding lines to a log keeps the stamps of the earlier ones" (seed: u16) with scenarios {
+  log = any_log(seed)
+  scenarios.run(main.main, autostart: false, () => {
+    whole = output_for(log)
+    expect whole.size == log.size
+    for size in 1..log.size by 6 { expect output_for(log[..size]) == whole[..size] }
+  })
+}
+
+// Users rerun their old logs with each new version, so a change that fails here renumbers cases.
+test "an old log keeps its numbers in this version" with scenarios {
+  scenarios.run(main.main, autostart: false, () => {
+    numbers = output_for(any_log(3)).map(line => "{json.parse(line).at("case").int()}")
+    expect numbers.join(" ")
+      == "1 2 2 2 2 3 3 3 1 4 1 4 5 3 1 1 6 3 6 1 7 2 3 6 4 7 6 7 1 5 8 5 4 1 5 4 7 9 1 10"
+  })
+}
