@@ -45,3 +45,38 @@ test "an old log keeps its numbers in this version" with scenarios {
       == "1 2 2 2 2 3 3 3 1 4 1 4 5 3 1 1 6 3 6 1 7 2 3 6 4 7 6 7 1 5 8 5 4 1 5 4 7 9 1 10"
   })
 }
+
+data Written { latitude: F64, longitude: F64, direction: Text }
+
+// This treats the block as flat, with the published lengths of a degree at 45 degrees north.
+fn meters_between(a: Written, b: Written) -> F64 {
+  north = (a.latitude - b.latitude) * 111_132.0
+  east = (a.longitude - b.longitude) * 78_847.0
+  (north * north + east * east).sqrt()
+}
+
+// The proofs begin once a line is parsed. This looks at the degrees and the words themselves.
+test "no case that's written crosses the road or outgrows its radius" (seed: u16) with scenarios {
+  log = any_log(seed)
+  scenarios.run(main.main, autostart: false, () => {
+    var cases = Map<Int, List<Written>>()
+    for index, line in output_for(log) {
+      expect line.starts_with(log[index].trim_suffix("}"))
+      doc = json.parse(line)
+      if not doc.at("lat").has_value() { continue }
+      written = Written {
+        latitude: doc.at("lat").decode<F64>(),
+        longitude: doc.at("lon").decode<F64>(),
+        direction: doc.at("direction").text(),
+      }
+
+      cases.get_or_insert(doc.at("case").int(), []).push(written)
+    }
+
+    for _, case in cases {
+      expect case.all(written => meters_between(written, case[0]) < 50.02)
+      directions = Set.of(case.map(written => written.direction))
+      expect not (directions.has("N") and directions.has("S"))
+    }
+  })
+}

@@ -6,9 +6,9 @@ fn with_tool(scene: fn()) {
 }
 
 // A line for a day in January, at some meters north of a fixed point.
-fn line_for(kind: Str, day: Int, meters: Int, members: Str) -> Text {
+fn line_for(kind: Str, day: Int, meters: Int, members: Str, centimeters: Int = 0) -> Text {
   time = "2027-01-{day.zero_pad(2)}T08:00:00Z"
-  latitude = 45.0 + F64(meters) / 111_132.0
+  latitude = 45.0 + F64(100 * meters + centimeters) / 11_113_200.0
   "\{\"type\":\"{kind}\",\"time\":\"{time}\",\"lat\":{latitude},\"lon\":-93{members}}"
 }
 
@@ -62,6 +62,40 @@ test "each distance has an option" with scenarios {
     (report(1, 17), 1, "repeat"),
     (report(1, 20), 2, "new"),
   ])
+}
+
+test "the default distances are those in README.md" with scenarios {
+  // For reports with these members, the meters at which they stop sharing a case.
+  (members, limit) = each(("", 25), (`,"uncertainty":0`, 5), (`,"uncertainty":999`, 50))
+  expect_stamps("", [
+    (report(1, 0, members), 1, "new"),
+    (line_for("report", 1, limit, members, centimeters: -5), 1, "repeat"),
+    (line_for("report", 1, limit, members, centimeters: 5), 2, "new"),
+  ])
+}
+
+test "a repair is recent for 30 days by default" with scenarios {
+  too_late = report(31, 300).replace("08:00:00Z", "08:00:01Z")
+  expect_stamps("", [
+    (repair(1, 0), 1, "closed"),
+    (repair(1, 300), 2, "closed"),
+    (report(31, 0), 1, "possible_failed_patch"),
+    (too_late, 3, "new"),
+  ])
+}
+
+test "a repair by number is closed, until its case is forgotten" with scenarios {
+  by_number = [2, 3, 11].map(day => line_for("repair", day, 900, `,"case":1`))
+  answers = ["closed", "closed", "forgotten"]
+  var stdout = with_stamp(report(1, 0), 1, "new")
+  for index, line in by_number {
+    stdout.add(line.replace("}", ",\"case_status\":\"{answers[index]}\"}\n"))
+  }
+
+  with_tool(() => {
+    expect run_command("--patch-days 7", input: report(1, 0) + "\n" + by_number.join("\n"))
+      == CommandResult { stdout }
+  })
 }
 
 test "it reads a file or standard input, and skips blank lines" with scenarios {
