@@ -87,6 +87,12 @@ pub fn Casebook.advance_to(edit self, time: Moment) {
   @now = time
   while @recent_repairs.first() is some(oldest)
       and not is_recent(oldest.time, time, @patch_window) {
+    // Cases are only ever removed, and only stale ones.
+    invariant every number, case in @cases { (old @cases).get(number) == case }
+    invariant every number, case in old @cases {
+      @cases.has(number) or not (case.is_open or @was_just_repaired(case))
+    }
+
     @forget_if_stale(oldest.number)
     @recent_repairs.pop_front()
   }
