@@ -65,6 +65,7 @@ fn cells_near(point: Point, radius: Length) -> List<Cell> {
   prove every place: Point {
     if are_within(radius, point, place) { are_in_a_cube(radius, point, place) }
   } by {
+    // This is why each axis can be searched by itself.
     ball_is_in_cube(radius, point, place)
   }
 

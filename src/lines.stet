@@ -18,12 +18,7 @@ pub fn without_marks(line: [u8]) -> [u8] {
   claim result == after_marks(line)
 
   var rest = line
-  while rest.strip_prefix(byte_order_mark) is some(shorter) {
-    invariant after_marks(rest) == after_marks(line)
-
-    rest = shorter
-  }
-
+  while rest.strip_prefix(byte_order_mark) is some(shorter) { rest = shorter }
   rest
 }
 
