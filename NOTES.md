@@ -12,6 +12,9 @@ SPEC.md leaves these open. Each says what the program does meanwhile.
   cases, run the whole log again with the same options.
 - **Should a bad line be skipped?** No, it stops the run. If it were skipped and mended later, the
   next run would give other numbers to the lines after it.
+- **May a better street match renumber old logs?** Not for now, since numbers are kept by running
+  the log again. So some misses stay. The last word that could be a kind of street is taken as one,
+  and "N St Charles" doesn't agree with "N St Charles Ave". Nor does "Eleventh" with "11th".
 
 ## Rules that must always hold
 1. A case number never changes once it's written, and is never given to another hole.
@@ -30,7 +33,8 @@ SPEC.md leaves these open. Each says what the program does meanwhile.
   its end.
 - An optional field that's null, and a blank street or direction, count as missing.
 - A direction that can't be read is a bad line, and so is a repair of a number that was never given.
-- A line that already has `case_status` is refused, and so is a report that has `case`.
+- A line that already has `case_status` is refused, and so is a report that has `case`. A null
+  counts here, and a repair with `"case": null` is refused too, since a stamp can't replace a field.
 - A repair that has both `case` and a position goes by `case` alone.
 - A repair by position is matched as a report is, and closes one case. With no direction, that may
   be the one across the road. If the nearest is closed already, its recent period starts again.
@@ -38,4 +42,5 @@ SPEC.md leaves these open. Each says what the program does meanwhile.
 - A day is 24 hours, and a report at the very end of the period is still a possible failed patch.
 - Of two equally precise locations in a case, the earlier is used.
 - Reports at a corner that name different streets get different cases. Misspellings aren't mended.
-- A distance is 0 to 10,000 km, and is rounded to centimeters. `--patch-days` is 0 to 65,535.
+- A distance is 0 to 10,000 km in a straight line, and is rounded to centimeters.
+- `--patch-days` is 0 to 65,535.

@@ -79,10 +79,28 @@ and a side of the road:
 - Two lines whose directions put them on opposite sides of a divided road never share a case. Nor do
   two that name different streets.
 - No line is beyond the maximum radius from its case's first location.
-- A report starts a new case only if it fits no remembered one. The test for a fit is proved to keep
-  the two rules above, but that it accepts all that it should is only tested.
+- A line fits a case exactly when the four conditions above hold. It joins the nearest remembered
+  case that it fits, or the older one in a tie, and starts a new case only if it fits none.
 - A report is labeled as a possible failed patch exactly when its case had a recent repair.
+- A repair by position is always `closed`. One by number is `closed` if its case is remembered,
+  `forgotten` if it no longer is, and refused if the number was never given. Other cases stay as
+  they are.
 - A case is forgotten exactly when it's closed and its repair is no longer recent.
 
-Also only tested: choosing the nearest case (against a slow model), reading JSON, street names and
-directions, turning degrees into points (to about 2 cm), the options, and writing the stamps.
+These are proved of each line that's taken from the input:
+- It's printed once, unless it's blank or refused. It's only refused if it can't be read, is out of
+  order or names a number that was never given. Nothing is printed after that, and the run fails.
+- The number and status that are added to it are the ones that the rules above give.
+- The rest of it is printed byte for byte, less any byte-order marks before it and whitespace after.
+
+The proofs stop there. These are only tested:
+- Splitting the input into lines, reading JSON and times, and which lines can't be read.
+- Reading directions and street names, with every abbreviation, and turning degrees into points (to
+  about 2 cm).
+- That the options and their defaults become the limits that the rules use, and the exit codes.
+- That a stamped line is valid JSON, and that lost output is reported.
+- That a longer log keeps the numbers of a shorter one. The proofs are about one run.
+
+Three things are checked as it runs, and would stop it: that a position is on the earth, that a
+distance is in range, and that a line that was read as an object ends with `}`. The tool's own code
+is proved to panic nowhere else, unless memory runs out or a count overflows.
