@@ -35,6 +35,14 @@ if [ -w /dev/full ]; then
   expect_exit 3 sh -c '"$PROGRAM" < in > /dev/full'
   expect_text err 'the output is incomplete'
 
+  # A live feed never ends, so the loss has to be reported without waiting for that.
+  mkfifo feed
+  exec 3<> feed
+  head -n 1 in >&3
+  expect_exit 3 timeout 10 sh -c 'exec "$PROGRAM" < feed > /dev/full'
+  expect_text err 'the output is incomplete'
+  exec 3>&-
+
   # A bad line doesn't hide the loss of the lines before it.
   echo '{}' >> in
   expect_exit 3 sh -c '"$PROGRAM" in > /dev/full'
