@@ -78,6 +78,11 @@ fn pass_line_on(edit book: Casebook, raw_line: [u8], default_uncertainty: Length
   claim if fails or lines.is_blank(content) { Console.print never called }
   claim if lines.is_blank(content) { identical(book, old book) }
 
+  // A line only counts as passed on once the system has taken all of it.
+  claim if succeeds {
+    after Console.print(_) returned _ { Stdout.flush returned :done }
+  }
+
   line = lines.without_marks(raw_line)
   if not line.trim().is_empty() {
     Console.print(stamp_line(edit book, line, default_uncertainty))
