@@ -48,8 +48,8 @@ Other fields pass through untouched.
 | `--patch-days DAYS` | 30 | How long a repair counts as recent |
 
 A bad line is named on standard error and ends the run with exit code 1, after the lines before it
-are written. The code is 2 for a bad option or unreadable input, and 3 if output was lost, even
-if something else went wrong too.
+are written. So does a line that can't be written, as on a full disk, but with exit code 3. The code
+is 2 for a bad option or unreadable input.
 
 ## How a case is chosen
 A line fits an open or recently closed case if all of these hold:

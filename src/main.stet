@@ -31,6 +31,7 @@ Options is cli.Cli {
 }
 
 type NotUtf8 {}
+type OutputLost {}
 
 fn stamp_line(edit book: Casebook, bytes: [u8], default_uncertainty: Length) -> Text {
   // What's written is the line, with the casebook's one answer to it.
@@ -74,8 +75,8 @@ fn pass_line_on(edit book: Casebook, raw_line: [u8], default_uncertainty: Length
   }
 
   claim every stamp_line(_, _, _) returned text { io.printed() == text.bytes + ['\n'] }
-  claim fails == stamp_line failed _
-  claim if fails or lines.is_blank(content) { Console.print never called }
+  claim fails == (stamp_line failed _ or Stdout.flush returned :failed(_))
+  claim if stamp_line failed _ or lines.is_blank(content) { Console.print never called }
   claim if lines.is_blank(content) { identical(book, old book) }
 
   // A line only counts as passed on once the system has taken all of it.
@@ -84,9 +85,11 @@ fn pass_line_on(edit book: Casebook, raw_line: [u8], default_uncertainty: Length
   }
 
   line = lines.without_marks(raw_line)
-  if not line.trim().is_empty() {
-    Console.print(stamp_line(edit book, line, default_uncertainty))
-  }
+  if line.trim().is_empty() { return }
+  Console.print(stamp_line(edit book, line, default_uncertainty))
+
+  // After one failed write, all later output is dropped, and a live feed has no end to wait for.
+  if Stdout.flush() is not :done { fail OutputLost {} }
 }
 
 fn report_bad_line(line_number: Int, problem: Str) -> u8 {
@@ -98,7 +101,7 @@ fn stamp_input(options: Options) -> u8 {
   claim never uses Stdout except [pass_line_on]
   claim Casebook.new.calls.size == 1
 
-  // No line is passed on after a bad one, and the run then reports a failure.
+  // No line is passed on after one that was bad or lost, and the run then reports a failure.
   claim before pass_line_on(_, _, _) { pass_line_on never failed }
   claim if pass_line_on failed _ { result != 0 }
 
@@ -123,6 +126,7 @@ fn stamp_input(options: Options) -> u8 {
       json.Error(mistake) => report_bad_line(line_number, "{mistake}")
       cases.Refusal(refusal) => report_bad_line(line_number, refusal.message)
       io.Error(reason) => io.report(2, "potholes: {reason}")
+      OutputLost(_) => io.report(3, "potholes: line {line_number}: the output is incomplete")
     }
   }
 
@@ -131,11 +135,7 @@ fn stamp_input(options: Options) -> u8 {
 
 fn main() -> u8 {
   options = cli.read<Options>("potholes") catch e { return cli.report(e) }
-  exit_code = stamp_input(options)
-
-  // This outranks a bad line, whose code tells the caller that the lines before it were written.
-  if Stdout.flush() is not :done { return io.report(3, "potholes: the output is incomplete") }
-  exit_code
+  stamp_input(options)
 }
 
 // The rest are terms for the claims above.

@@ -46,6 +46,5 @@ if [ -w /dev/full ]; then
   # A bad line doesn't hide the loss of the lines before it.
   echo '{}' >> in
   expect_exit 3 sh -c '"$PROGRAM" in > /dev/full'
-  expect_text err 'line 3'
-  expect_text err 'the output is incomplete'
+  echo 'potholes: line 1: the output is incomplete' | diff - err
 fi
