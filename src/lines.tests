@@ -48,6 +48,14 @@ test "a mistake is named" {
   expect problem(start + `,"divided":"yes"}`) == `"divided": must be true or false`
 }
 
+fn time_of(text: Str) -> Moment {
+  read(start.replace("1970-01-01T01:00:00+01:00", text) + "}", 0).time
+}
+
+test "a line in a leap second isn't later than the second after it" {
+  expect time_of("2016-12-31T23:59:60.9Z") <= time_of("2017-01-01T00:00:00.1Z")
+}
+
 test "a number that isn't finite is refused" {
   expect read(start.replace("45", each(`"NaN"`, `"Infinity"`, "1e999")) + "}", 0) fails _
 }
