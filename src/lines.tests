@@ -56,6 +56,23 @@ test "a line in a leap second isn't later than the second after it" {
   expect time_of("2016-12-31T23:59:60.9Z") <= time_of("2017-01-01T00:00:00.1Z")
 }
 
+test "times that are in order are read in order, in any zone" (milliseconds: u16) {
+  // Each row has a minute that ends in a leap second, the minute after it, and their zone.
+  (minute, next_minute, zone) = each(
+    ("2016-12-31T23:59", "2017-01-01T00:00", "Z"),
+    ("2016-12-31 17:59", "2016-12-31 18:00", "-06:00"),
+    ("2015-07-01T05:29", "2015-07-01T05:30", "+05:30"),
+  )
+  seconds = ["{minute}:59", "{minute}:60", "{next_minute}:00", "{next_minute}:01"]
+  fractions = ["", ".{(milliseconds % 1000).zero_pad(3)}", ".999999999"]
+  times = seconds.flat_map(second => fractions.map(part => time_of("{second}{part}{zone}")))
+  expect times.is_sorted()
+
+  // Any other second keeps its fraction.
+  expect times[1] - times[0] == 1ms * (milliseconds % 1000)
+  expect times[7] - times[0] == 1s + 1ms * (milliseconds % 1000)
+}
+
 test "a number that isn't finite is refused" {
   expect read(start.replace("45", each(`"NaN"`, `"Infinity"`, "1e999")) + "}", 0) fails _
 }
