@@ -39,6 +39,7 @@ SPEC.md leaves these open. Each says what the program does meanwhile.
 - A repair by position is matched as a report is, and closes one case. With no direction, that may
   be the one across the road. If the nearest is closed already, its recent period starts again.
 - Lines with the same time are taken in the order given.
+- Any time in a leap second counts as the start of the second after it.
 - A day is 24 hours, and a report at the very end of the period is still a possible failed patch.
 - Of two equally precise locations in a case, the earlier is used.
 - Reports at a corner that name different streets get different cases. Misspellings aren't mended.

@@ -51,7 +51,13 @@ fn read_event(object: json.Node, default_uncertainty: Length) -> Event {
 }
 
 fn read_time(field: json.Node) -> Moment {
-  time.parse(field.text()) else fail field.error("must be a time such as 2027-01-07T08:30:00Z")
+  text = field.text()
+  moment = time.parse(text) else fail field.error("must be a time such as 2027-01-07T08:30:00Z")
+
+  // A leap second is parsed as the second after it, so its fraction could put it ahead of lines
+  // that really came later.
+  is_leap_second = text.contains(":60")
+  if is_leap_second { moment.round_down(1s) } else { moment }
 }
 
 fn read_sighting(object: json.Node, default_uncertainty: Length) -> Sighting {
