@@ -49,9 +49,10 @@ fn stamp_line(edit book: Casebook, bytes: [u8], default_uncertainty: Length) -> 
   // A line is only refused if it can't be read, is out of order or names no case.
   claim if fails {
     bytes.utf8() is none
-      or lines.read failed _
-      or Casebook.advance_to failed _
-      or Casebook.repair_of failed _
+      or (any lines.read(line, _) failed _ { line.bytes == bytes })
+      or any lines.read(line, _) returned entry {
+        line.bytes == bytes and is_out_of_place(old book, entry)
+      }
   }
 
   line = bytes.utf8() else fail NotUtf8 {}
@@ -142,6 +143,12 @@ fn main() -> u8 {
 
 spec fn questions_asked() -> Int {
   Casebook.report.calls.size + Casebook.repair_at.calls.size + Casebook.repair_of.calls.size
+}
+
+// The entry is earlier than the line before it, or names a number that was never given.
+spec fn is_out_of_place(book: Casebook, entry: Entry) -> Bool {
+  entry.time < book.now
+    or (entry.event is :repair_of(number) and not 1 <= number <= book.history.size)
 }
 
 // A casebook gave this stamp when it was asked about the entry, at the entry's time.
