@@ -78,7 +78,10 @@ fn pass_line_on(edit book: Casebook, raw_line: [u8], default_uncertainty: Length
   claim every stamp_line(_, _, _) returned text { io.printed() == text.bytes + ['\n'] }
   claim fails == (stamp_line failed _ or Stdout.flush returned :failed(_))
   claim if stamp_line failed _ or lines.is_blank(content) { Console.print never called }
+
+  // The next line meets the casebook that this one left.
   claim if lines.is_blank(content) { identical(book, old book) }
+  claim every stamp_line(left, _, _) returned _ { identical(book, left) }
 
   // A line only counts as passed on once the system has taken all of it.
   claim if succeeds {
@@ -117,7 +120,8 @@ fn stamp_input(options: Options) -> u8 {
   var book = Casebook(reach, 24h * options.patch_days), line_number = 0
   io.reader_or_stdin(options.file?.path()).each_line(line => {
     claim pass_line_on.calls.size == 1
-    claim before pass_line_on(_, passed, _) { passed == line }
+    claim before pass_line_on(asked, passed, _) { identical(asked, old book) and passed == line }
+    claim every pass_line_on(left, _, _) returned _ { identical(book, left) }
 
     line_number += 1
     pass_line_on(edit book, line, default_uncertainty)
