@@ -46,6 +46,33 @@ test "an old log keeps its numbers in this version" with scenarios {
   })
 }
 
+// Some of these miss a match that a person would make, but to mend that renumbers old logs too
+// (NOTES.md). So could an upgrade of the library that drops accents.
+test "an old log's street names agree as they always did" with scenarios {
+  (first, second, second_number) = each(
+    ("St Charles", "Saint Charles Ave", 1),
+    ("County Road 5", "County Rd. 5", 1),
+    ("Northwest Blvd", "North West Blvd", 1),
+    ("Łódź Straße", "Lodz Strasse", 1),
+    ("Hawaiʻi St", "Hawaii St", 1),
+    ("N Main St", "Main St", 2),
+    ("N Main St", "Main St N", 2),
+    ("N St Charles", "N St Charles Ave", 2),
+    ("Old Court", "Old Court Rd", 2),
+    ("Eleventh St", "11th St", 2),
+    ("5 St", "5th St", 2),
+    ("Oak Trail", "Oak Trl", 2),
+    ("Fort's Rd", "Forts Rd", 2),
+    ("Main St", "Main St\u{200b}", 2),
+    ("Main St", "unknown", 2),
+  )
+  start = `{"type":"report","time":"2027-01-07T08:00:00Z","lat":45,"lon":-93`
+  log = [first, second].map(street => "{start},\"street\":\"{street}\"}")
+  scenarios.run(main.main, autostart: false, () => {
+    expect json.parse(output_for(log)[1]).at("case").int() == second_number
+  })
+}
+
 data Written { latitude: F64, longitude: F64, direction: Text }
 
 // This treats the block as flat, with the published lengths of a degree at 45 degrees north.
