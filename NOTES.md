@@ -3,8 +3,27 @@
 ## Open questions
 SPEC.md leaves these open. Each says what the program does meanwhile.
 
+- **May a better match renumber old logs?** Not for now. Numbers are kept by running the log again,
+  so one more match shifts every later number, and a repair that names its case then closes another
+  hole. That holds back a fix for any of the next five. If no log is in use yet, fix them together.
+- **Should more spellings of a street agree?** These pairs get two cases for one hole:
+  - "N Main St" and "Main St", or "Main St N".
+  - "N St Charles" and "N St Charles Ave", or "Old Court" and "Old Court Rd", since the last word
+    that could be a kind of street is taken as one.
+  - "Eleventh" and "11th", "5 St" and "5th St", "Trail" and "Trl", or "Fort's" and "Forts".
+  - A name and the same name with a zero-width space, or any name and "unknown" or "N/A".
+- **Should a report at the very spot of an earlier one always get its case?** It may not. Reports at
+  0, 23 and 44 m, with uncertainties of 10, 9 and 8 m, share a case. The first, if it's sent again,
+  is too far from the most precise one, and starts another.
+- **Should a repair's position move a case?** It does, if it's the most precise. After a report at
+  0 m and an exact repair at 14 m, a report at -3 m is `new`, and not a possible failed patch.
+- **Should a repair by position prefer an open case?** It doesn't, so that a notice that's sent twice
+  can't close a neighbor. But two repairs near two holes may then both close the same one. And one
+  with no direction may close the hole across the road, which is then forgotten unrepaired.
 - **Who knows that a road is divided?** There's no street map, so each line says. A road counts as
   divided unless the line has `"divided": false`, because a spare case costs less than a lost hole.
+  So if one line leaves that out on an undivided road, it may start a spare case, or close one and
+  leave the real case open. `divided` is ignored in a line that has no direction.
 - **Which side is a report on if it gives no direction?** Nobody can tell, so it may join a case on
   either side, and that may be the wrong one. It never brings the two sides into one case.
 - **Does a failed patch get a new number?** No. It's the same hole, so its case is reopened.
@@ -12,9 +31,13 @@ SPEC.md leaves these open. Each says what the program does meanwhile.
   cases, run the whole log again with the same options.
 - **Should a bad line be skipped?** No, it stops the run. If it were skipped and mended later, the
   next run would give other numbers to the lines after it.
-- **May a better street match renumber old logs?** Not for now, since numbers are kept by running
-  the log again. So some misses stay. The last word that could be a kind of street is taken as one,
-  and "N St Charles" doesn't agree with "N St Charles Ave". Nor does "Eleventh" with "11th".
+- **Should a repair be refused if its `case` and its position disagree?** It isn't. It goes by `case`
+  alone, so a mistyped number closes another hole, however far away.
+- **Should output to the input file be refused?** It isn't. `potholes log >> log` succeeds, and the
+  next run refuses the stamped lines that it added.
+- **Is there a limit on a line's size, or on the cases within one radius?** No. Each line is held in
+  memory and compared with every case nearby. 40,000 cases at one spot take about 13 seconds, and
+  50,000 across a city take about 20 with `--max-radius 10000`.
 
 ## Rules that must always hold
 1. A case number never changes once it's written, and is never given to another hole.
@@ -26,7 +49,8 @@ SPEC.md leaves these open. Each says what the program does meanwhile.
    report is.
 6. An open case is never forgotten, and a closed one is forgotten once its repair is no longer
    recent.
-7. No report is lost or altered: each comes out as it went in, with only its stamp added.
+7. No report is lost or altered: each comes out as it went in, with only its stamp added. If one can't
+   be written, the run stops there and says so.
 
 ## Other rules
 - Blank lines are dropped, and so are byte-order marks at the start of any line and whitespace at
@@ -35,13 +59,13 @@ SPEC.md leaves these open. Each says what the program does meanwhile.
 - A direction that can't be read is a bad line, and so is a repair of a number that was never given.
 - A line that already has `case_status` is refused, and so is a report that has `case`. A null
   counts here, and a repair with `"case": null` is refused too, since a stamp can't replace a field.
-- A repair that has both `case` and a position goes by `case` alone.
-- A repair by position is matched as a report is, and closes one case. With no direction, that may
-  be the one across the road. If the nearest is closed already, its recent period starts again.
+- A repair by position is matched as a report is, and closes one case. If the nearest is closed
+  already, its recent period starts again.
 - Lines with the same time are taken in the order given.
 - Any time in a leap second counts as the start of the second after it.
 - A day is 24 hours, and a report at the very end of the period is still a possible failed patch.
 - Of two equally precise locations in a case, the earlier is used.
 - Reports at a corner that name different streets get different cases. Misspellings aren't mended.
+- Spaces within a street's name don't count, so "S Park St" agrees with "Spark St".
 - A distance is 0 to 10,000 km in a straight line, and is rounded to centimeters.
 - `--patch-days` is 0 to 65,535.

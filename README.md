@@ -56,13 +56,15 @@ A line fits an open or recently closed case if all of these hold:
 - It's within the maximum radius of the case's first location.
 - It's no farther from the case's most precise location than their two uncertainties plus the
   tolerance.
-- No line of the case names another street. Case, accents, punctuation and common English
-  abbreviations don't count, and "Main" agrees with "Main St".
+- No line of the case names another street. Case, accents, most punctuation and the abbreviations
+  in src/streets.stet don't count, and "Main" agrees with "Main St". But "N Main St" doesn't, and
+  NOTES.md lists other spellings that give one hole two cases.
 - No line of the case is across the road from it. That means that their directions differ by a right
   angle or more, unless both say `"divided": false`.
 
 It joins the fitting case whose most precise location is nearest, or the older one in a tie. If none
-fits, it starts a new case.
+fits, it starts a new case. A repair that names its case skips all of this, and any position, street
+or direction that it has is ignored.
 
 | `case_status` | Meaning |
 |-|-|
@@ -74,7 +76,7 @@ fits, it starts a new case.
 
 ## What's proved, and what's tested
 These are proved for any sequence of lines, once each has been read into a time, a point, a street
-and a side of the road:
+and a side of the road. The rules about places leave out a repair that names its case.
 - A line's case never changes, and a new case gets a number that was never used.
 - Two lines whose directions put them on opposite sides of a divided road never share a case. Nor do
   two that name different streets.
@@ -90,6 +92,7 @@ and a side of the road:
 These are proved of each line that's taken from the input:
 - It's printed once, unless it's blank or refused. It's only refused if it can't be read, is out of
   order or names a number that was never given. Nothing is printed after that, and the run fails.
+- Its output is handed to the system before the next line is taken. If that fails, so does the run.
 - The number and status that are added to it are the ones that the rules above give.
 - The rest of it is printed byte for byte, less any byte-order marks before it and whitespace after.
 
@@ -98,7 +101,7 @@ The proofs stop there. These are only tested:
 - Reading directions and street names, with every abbreviation, and turning degrees into points (to
   about 2 cm).
 - That the options and their defaults become the limits that the rules use, and the exit codes.
-- That a stamped line is valid JSON, and that lost output is reported.
+- That a stamped line is valid JSON.
 - That a longer log keeps the numbers of a shorter one. The proofs are about one run.
 
 Three things are checked as it runs, and would stop it: that a position is on the earth, that a
