@@ -42,6 +42,49 @@ test "reports of one hole share a number" with scenarios {
   ])
 }
 
+fn report_on(street: Str, meters: Int) -> Text { report(1, meters, ",\"street\":\"{street}\"") }
+
+test "one street that's written in several ways gives a hole one case" with scenarios {
+  spellings_by_hole: List<List<Text>> = [
+    ["N Main St", "Main St", "Main St N", "Main"],
+    ["5th St", "N.W. Fifth St"],
+    ["N St Charles", "N St Charles Ave", "St Charles"],
+    ["Old Court Rd", "Old Court"],
+    ["Eleventh St", "W 11th"],
+    ["Oak Trail", "Oak Trl", "Oak"],
+    ["Unknown", `Main St\u200b`, "Main St", "n/a"],
+  ]
+  var rows = List<(Text, Int, Text)>()
+  for hole, spellings in spellings_by_hole {
+    for index, street in spellings {
+      rows.push(
+        (report_on(street, 1000 * hole), hole + 1, if index == 0 { "new" } else { "repeat" })
+      )
+    }
+  }
+
+  expect_stamps("", rows)
+}
+
+test "a shorter name doesn't bring two streets together" with scenarios {
+  expect_stamps("", [
+    (report_on("Main St", 0), 1, "new"),
+    (report_on("N Main St", 0), 1, "repeat"),
+    (report_on("S Main St", 0), 2, "new"),
+    (report_on("Main St S", 0), 2, "repeat"),
+    (report_on("Main", 0), 1, "repeat"),
+    (report_on("Old Court", 1000), 3, "new"),
+    (report_on("Old Court Rd", 1000), 3, "repeat"),
+    (report_on("Old Court Dr", 1000), 4, "new"),
+    (report_on("North Ave", 2000), 5, "new"),
+    (report_on("Avenue N", 2000), 6, "new"),
+    (report_on("E St", 3000), 7, "new"),
+    (report_on("N St", 3000), 8, "new"),
+    (report_on("N Main St", 4000), 9, "new"),
+    (report_on("Main Ave", 4000), 10, "new"),
+  ])
+}
+
 test "a report soon after a repair is a possible failed patch" with scenarios {
   expect_stamps("--patch-days 7", [
     (report(1, 0), 1, "new"),
