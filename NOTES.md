@@ -3,15 +3,6 @@
 ## Open questions
 SPEC.md leaves these open. Each says what the program does meanwhile.
 
-- **May a better match renumber old logs?** Not for now. Numbers are kept by running the log again,
-  so one more match shifts every later number, and a repair that names its case then closes another
-  hole. That holds back a fix for any of the next five. If no log is in use yet, fix them together.
-- **Should more spellings of a street agree?** These pairs get two cases for one hole:
-  - "N Main St" and "Main St", or "Main St N".
-  - "N St Charles" and "N St Charles Ave", or "Old Court" and "Old Court Rd", since the last word
-    that could be a kind of street is taken as one.
-  - "Eleventh" and "11th", "5 St" and "5th St", "Trail" and "Trl", or "Fort's" and "Forts".
-  - A name and the same name with a zero-width space, or any name and "unknown" or "N/A".
 - **Should a report at the very spot of an earlier one always get its case?** It may not. Reports at
   0, 23 and 44 m, with uncertainties of 10, 9 and 8 m, share a case. The first, if it's sent again,
   is too far from the most precise one, and starts another.
@@ -40,7 +31,8 @@ SPEC.md leaves these open. Each says what the program does meanwhile.
   50,000 across a city take about 20 with `--max-radius 10000`.
 
 ## Rules that must always hold
-1. A case number never changes once it's written, and is never given to another hole.
+1. A case number never changes once it's written, and is never given to another hole. Numbers are
+   kept by running the log again, so no later version may match lines differently.
 2. Reports on opposite sides of a divided road never share a case.
 3. No report is farther than the maximum radius from its case's first location, however many
    reports lie between them.
@@ -51,6 +43,8 @@ SPEC.md leaves these open. Each says what the program does meanwhile.
    recent.
 7. No report is lost or altered: each comes out as it went in, with only its stamp added. If one can't
    be written, the run stops there and says so.
+8. Every two street names in a case agree. "Main St" never brings "N Main St" and "S Main St"
+   together.
 
 ## Other rules
 - Blank lines are dropped, and so are byte-order marks at the start of any line and whitespace at
@@ -66,6 +60,13 @@ SPEC.md leaves these open. Each says what the program does meanwhile.
 - A day is 24 hours, and a report at the very end of the period is still a possible failed patch.
 - Of two equally precise locations in a case, the earlier is used.
 - Reports at a corner that name different streets get different cases. Misspellings aren't mended.
-- Spaces within a street's name don't count, so "S Park St" agrees with "Spark St".
+- Spaces within a street's name don't count, so "S Park St" agrees with "Spark St". But a
+  kind or a compass point can only be left out or moved if it's a word by itself.
+- A name's kind is its last word that could be one, unless that's its first word.
+- "N.W." and "North West" are one compass point. But the point is just the outer word if only one of
+  the two is spelled out ("N West End Ave"), or if both are and only a kind is left ("North West St").
+- A name with a compass point at each end agrees with the same name without either or both. They
+  can't trade places, so "N 100 W" and "W 100 N" differ.
+- Whitespace around "unknown" or "N/A" doesn't count, but "NA" and "Unknown Rd" are names.
 - A distance is 0 to 10,000 km in a straight line, and is rounded to centimeters.
 - `--patch-days` is 0 to 65,535.

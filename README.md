@@ -33,7 +33,7 @@ all of it with the same options. Two million lines take about 16 seconds.
 | `time` | RFC 3339, and no earlier than the line before |
 | `lat`, `lon` | The position, in degrees |
 | `uncertainty` | Optional. How far off the position may be, in meters |
-| `street` | Optional. The street's name, with no house number |
+| `street` | Optional. The street's name, with no house number. `unknown` or `N/A` counts as missing |
 | `direction` | Optional. The direction of travel: `N`, `NE` and so on, or as in `NB`, `north` or `northbound` |
 | `divided` | Optional. `false` if the road isn't divided. Otherwise it's taken to be |
 | `case` | Only in a repair, in place of a position: the case that it closes |
@@ -56,9 +56,7 @@ A line fits an open or recently closed case if all of these hold:
 - It's within the maximum radius of the case's first location.
 - It's no farther from the case's most precise location than their two uncertainties plus the
   tolerance.
-- No line of the case names another street. Case, accents, most punctuation and the abbreviations
-  in src/streets.stet don't count, and "Main" agrees with "Main St". But "N Main St" doesn't, and
-  NOTES.md lists other spellings that give one hole two cases.
+- No line of the case names another street (see below).
 - No line of the case is across the road from it. That means that their directions differ by a right
   angle or more, unless both say `"divided": false`.
 
@@ -73,6 +71,18 @@ or direction that it has is ignored.
 | `possible_failed_patch` | A report of a case that was recently repaired. The case is open again |
 | `closed` | A repair, which closed this case. A hole that nobody reported gets a new number |
 | `forgotten` | A repair that names a case that was closed too long ago. Nothing changes |
+
+## When street names agree
+Letter case, accents, most punctuation, zero-width spaces and the abbreviations in src/streets.stet
+don't count. Those include "First" to "Twentieth". Two names also agree, in either order, if they
+differ in one or both of these ways:
+- One leaves out the kind of street, as in "Main" for "Main St", or "Old Court" for "Old Court Rd".
+- One leaves out a compass point from the start or end, or has it at the other end. So "N Main St"
+  agrees with "Main St" and "Main St N", but not with "S Main St" or "Main St S". This doesn't apply
+  where nothing or only a kind would be left, so "North Ave" and "Avenue N" differ.
+
+Other spellings don't agree, and give one hole two cases. Examples are "5 St" and "5th St",
+"Twenty-First" and "21st", "Fort's" and "Forts", and any misspelling.
 
 ## What's proved, and what's tested
 These are proved for any sequence of lines, once each has been read into a time, a point, a street
@@ -98,8 +108,8 @@ These are proved of each line that's taken from the input:
 
 The proofs stop there. These are only tested:
 - Splitting the input into lines, reading JSON and times, and which lines can't be read.
-- Reading directions and street names, with every abbreviation, and turning degrees into points (to
-  about 2 cm).
+- Reading directions, and turning degrees into points (to about 2 cm).
+- Reading street names, with every abbreviation, kind and compass point, and so which spellings agree.
 - That the options and their defaults become the limits that the rules use, and the exit codes.
 - That a stamped line is valid JSON.
 - That a longer log keeps the numbers of a shorter one. The proofs are about one run.

@@ -20,7 +20,8 @@ pub type Hole {
   pub readonly best_point: Point,
   pub readonly uncertainty: Length,
 
-  pub readonly street: Street?,
+  // Every name is kept, or "Main St" could bring "N Main St" and "S Main St" together.
+  pub readonly names: List<Street>,
 
   // Every side is kept, or a chain of slight turns could lead to the other side of the road.
   pub readonly sides: List<Side>,
@@ -31,20 +32,18 @@ pub type Hole {
   claim @sightings[most_precise_index(@sightings)].point == @best_point
   claim @sightings[most_precise_index(@sightings)].uncertainty == @uncertainty
 
-  // The sides and the street say all that the sightings do, and no more.
+  // The sides and the names say all that the sightings do, and no more.
   claim every side in @sides {
     any sighting in @sightings { sighting.side == side }
   }
-  claim @street is none or any sighting in @sightings { sighting.street == @street }
+  claim every name in @names {
+    any sighting in @sightings { sighting.street == name }
+  }
   claim every sighting in @sightings {
     if sighting.side is some(side) { @sides.has(side) }
   }
   claim every sighting in @sightings {
-    if sighting.street is some(named) {
-      @street is some(known)
-        and known.name == named.name
-        and (named.kind is none or known.kind == named.kind)
-    }
+    if sighting.street is some(name) { @names.has(name) }
   }
 
 pub fn Hole.new(first: Sighting) -> Hole {
@@ -54,7 +53,7 @@ pub fn Hole.new(first: Sighting) -> Hole {
     first_point: first.point,
     best_point: first.point,
     uncertainty: first.uncertainty,
-    street: first.street,
+    names: if first.street is some(name) { [name] } else { [] },
     sides: if first.side is some(side) { [side] } else { [] },
     sightings: proof_only([first]),
   }
@@ -68,12 +67,11 @@ pub fn Hole.fits(self, sighting: Sighting, reach: Reach) -> Bool {
 
   sighting.point.is_within(reach.max_radius, @first_point)
     and sighting.point.is_within(@uncertainty + sighting.uncertainty + reach.tolerance, @best_point)
-    and streets.could_be_same(@street, sighting.street)
+    and not (sighting.street is some(name) and @names.any(seen => not seen.agrees_with(name)))
     and not (sighting.side is some(side) and @sides.any(seen => seen.is_across_from(side)))
 }
 
 pub fn Hole.add(edit self, sighting: Sighting) {
-  proved require streets.could_be_same(@street, sighting.street)
   claim @sightings == old @sightings + [sighting] and @first_point == old @first_point
 
   @sightings = proof_only(@sightings + [sighting])
@@ -82,6 +80,6 @@ pub fn Hole.add(edit self, sighting: Sighting) {
     @uncertainty = sighting.uncertainty
   }
 
-  @street = streets.fuller(@street, sighting.street)
+  if sighting.street is some(name) { @names.push_unique(name) }
   if sighting.side is some(side) { @sides.push_unique(side) }
 }

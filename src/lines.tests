@@ -27,7 +27,8 @@ test "a report needs only a time and a position" {
 
 test "the optional fields are read" {
   expect sighting_with(`,"uncertainty":2.5`).uncertainty == 250
-  expect sighting_with(`,"street":"Main St"`).street == Street { name: "main", kind: "st" }
+  expect sighting_with(`,"street":"Main St"`).street is some(street)
+    and street == Street.read("Main St")
   expect sighting_with(`,"direction":"SB"`).side == Side { direction: :south, is_divided: true }
   expect sighting_with(`,"direction":"E","divided":false`).side
     == Side { direction: :east, is_divided: false }

@@ -146,10 +146,10 @@ test "two names agree, however they're written, unless a part of them differs" (
   var rng = random.new(seed)
   for base in 0..base_spellings.size {
     names = List.filled_by(12, _ => any_name(edit rng, base))
-    read = names.map(name => Street.read(any_spelling(edit rng, name)))
+    read = names.map(name => Street.read(any_spelling(edit rng, name)) else panic("it has words"))
     for i, one in names {
       for j, other in names {
-        expect streets.could_be_same(read[i], read[j]) == not differ(one, other)
+        expect read[i].agrees_with(read[j]) == not differ(one, other)
       }
     }
   }

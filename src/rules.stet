@@ -2,6 +2,7 @@
 // of the code that it judges.
 import ./geo { Point }
 import ./holes { Reach, Sighting }
+import ./streets { Street }
 
 pub spec fn squared_gap(a: Point, b: Point) -> Int {
   (a.x - b.x) * (a.x - b.x) + (a.y - b.y) * (a.y - b.y) + (a.z - b.z) * (a.z - b.z)
@@ -19,11 +20,20 @@ pub spec fn are_on_opposite_sides(a: Sighting, b: Sighting) -> Bool {
     and 2 <= (Int(one.direction) - Int(other.direction)).abs() <= 6
 }
 
+spec fn clash(a: Text?, b: Text?) -> Bool { a is not none and b is not none and a != b }
+
+pub spec fn are_different_streets(a: Street, b: Street) -> Bool {
+  every one in a.readings {
+    every other in b.readings {
+      one.name != other.name
+        or clash(one.kind, other.kind)
+        or clash(one.compass_point, other.compass_point)
+    }
+  }
+}
+
 pub spec fn are_on_different_streets(a: Sighting, b: Sighting) -> Bool {
-  a.street is some(one)
-    and b.street is some(other)
-    and (one.name != other.name
-      or (one.kind is not none and other.kind is not none and one.kind != other.kind))
+  a.street is some(one) and b.street is some(other) and are_different_streets(one, other)
 }
 
 pub spec fn may_share_a_case(sightings: [Sighting], max_radius: Int) -> Bool {
