@@ -97,6 +97,26 @@ test "a report soon after a repair is a possible failed patch" with scenarios {
   ])
 }
 
+test "a precise report doesn't pull a case away from its earlier ones" with scenarios {
+  expect_stamps("", [
+    (report(1, 0, `,"uncertainty":10`), 1, "new"),
+    (report(1, 23, `,"uncertainty":9`), 1, "repeat"),
+    (report(1, 44, `,"uncertainty":8`), 1, "repeat"),
+    (report(1, 0, `,"uncertainty":10`), 1, "repeat"),
+    (report(1, 21, `,"uncertainty":8`), 1, "repeat"),
+    (report(1, -6, `,"uncertainty":10`), 2, "new"),
+  ])
+}
+
+test "an exact repair doesn't hide a failed patch" with scenarios {
+  expect_stamps("", [
+    (report(1, 0, `,"direction":"N"`), 1, "new"),
+    (line_for("repair", 2, 14, `,"uncertainty":0`), 1, "closed"),
+    (report(3, -3), 1, "possible_failed_patch"),
+    (report(3, 0, `,"direction":"S"`), 2, "new"),
+  ])
+}
+
 test "each distance has an option" with scenarios {
   arguments =
     each("--max-radius 19.5", "--default-uncertainty 7", "--tolerance 0 --default-uncertainty 9")
