@@ -114,6 +114,11 @@ pub fn Casebook.report(edit self, sighting: Sighting) -> Stamp {
   claim (result.status == :new) == not (old self).has_fit(sighting)
   claim (result.status == :new) == not (old @cases).has(result.number)
 
+  // A report that's sent again never starts a new case while its first case is remembered.
+  claim every number, _ in old @cases {
+    if (old @history)[number - 1].has(sighting) { result.status != :new }
+  }
+
   claim (result.status == :possible_failed_patch)
     == ((old @cases).get(result.number) is some(case) and @was_just_repaired(case))
   claim @cases.get(result.number) is some(case)

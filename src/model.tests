@@ -73,7 +73,9 @@ fn Model.file(edit self, sighting: Line) -> Int {
     best = history.most_precise()
     gap = squared_gap(best, sighting)
     if not history.is_remembered(@today) { continue }
-    if gap > square(best.uncertainty + sighting.uncertainty + @reach.tolerance) { continue }
+    is_near_best = gap <= square(best.uncertainty + sighting.uncertainty + @reach.tolerance)
+    least_gap = history.sightings.map(earlier => squared_gap(earlier, sighting)).sorted()[0]
+    if not is_near_best and least_gap > square(@reach.tolerance) { continue }
     if squared_gap(history.sightings[0], sighting) > square(@reach.max_radius) { continue }
     if history.sightings.any(earlier => contradict(earlier, sighting)) { continue }
     matches.push((gap, index))
