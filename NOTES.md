@@ -3,11 +3,6 @@
 ## Open questions
 SPEC.md leaves these open. Each says what the program does meanwhile.
 
-- **Should a report at the very spot of an earlier one always get its case?** It may not. Reports at
-  0, 23 and 44 m, with uncertainties of 10, 9 and 8 m, share a case. The first, if it's sent again,
-  is too far from the most precise one, and starts another.
-- **Should a repair's position move a case?** It does, if it's the most precise. After a report at
-  0 m and an exact repair at 14 m, a report at -3 m is `new`, and not a possible failed patch.
 - **Should a repair by position prefer an open case?** It doesn't, so that a notice that's sent twice
   can't close a neighbor. But two repairs near two holes may then both close the same one. And one
   with no direction may close the hole across the road, which is then forgotten unrepaired.
@@ -45,6 +40,7 @@ SPEC.md leaves these open. Each says what the program does meanwhile.
    be written, the run stops there and says so.
 8. Every two street names in a case agree. "Main St" never brings "N Main St" and "S Main St"
    together.
+9. A report that's sent again never starts a new case while its first case is remembered.
 
 ## Other rules
 - Blank lines are dropped, and so are byte-order marks at the start of any line and whitespace at
@@ -58,6 +54,7 @@ SPEC.md leaves these open. Each says what the program does meanwhile.
 - Lines with the same time are taken in the order given.
 - Any time in a leap second counts as the start of the second after it.
 - A day is 24 hours, and a report at the very end of the period is still a possible failed patch.
+- A report that's sent again may join another case than its first, if that one is now nearer.
 - Of two equally precise locations in a case, the earlier is used.
 - Reports at a corner that name different streets get different cases. Misspellings aren't mended.
 - Spaces within a street's name don't count, so "S Park St" agrees with "Spark St". But a

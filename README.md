@@ -55,7 +55,8 @@ is 2 for a bad option or unreadable input.
 A line fits an open or recently closed case if all of these hold:
 - It's within the maximum radius of the case's first location.
 - It's no farther from the case's most precise location than their two uncertainties plus the
-  tolerance.
+  tolerance, or no farther than the tolerance from any earlier line of the case, leaving out repairs
+  by number.
 - No line of the case names another street (see below).
 - No line of the case is across the road from it. That means that their directions differ by a right
   angle or more, unless both say `"divided": false`.
@@ -93,6 +94,7 @@ and a side of the road. The rules about places leave out a repair that names its
 - No line is beyond the maximum radius from its case's first location.
 - A line fits a case exactly when the four conditions above hold. It joins the nearest remembered
   case that it fits, or the older one in a tie, and starts a new case only if it fits none.
+- A report that's sent again never starts a new case while its first case is remembered.
 - A report is labeled as a possible failed patch exactly when its case had a recent repair.
 - A repair by position is always `closed`. One by number is `closed` if its case is remembered,
   `forgotten` if it no longer is, and refused if the number was never given. Other cases stay as

@@ -1,5 +1,6 @@
 // What's known of one hole, and whether another sighting could be of the same one.
 import ./geo { Length, Point }
+import ./points { PointSet }
 import ./rules { fits_with, may_share_a_case, most_precise_index }
 import ./sides { Side }
 import ./streets { Street }
@@ -20,6 +21,9 @@ pub type Hole {
   pub readonly best_point: Point,
   pub readonly uncertainty: Length,
 
+  // Every point is kept, or a precise sighting could pull the hole away from its earlier ones.
+  points: PointSet,
+
   // Every name is kept, or "Main St" could bring "N Main St" and "S Main St" together.
   pub readonly names: List<Street>,
 
@@ -32,7 +36,8 @@ pub type Hole {
   claim @sightings[most_precise_index(@sightings)].point == @best_point
   claim @sightings[most_precise_index(@sightings)].uncertainty == @uncertainty
 
-  // The sides and the names say all that the sightings do, and no more.
+  // The points, sides and names say all that the sightings do, and no more.
+  claim @points.members == @sightings.map(sighting => sighting.point)
   claim every side in @sides {
     any sighting in @sightings { sighting.side == side }
   }
@@ -53,6 +58,7 @@ pub fn Hole.new(first: Sighting) -> Hole {
     first_point: first.point,
     best_point: first.point,
     uncertainty: first.uncertainty,
+    points: PointSet(first.point),
     names: if first.street is some(name) { [name] } else { [] },
     sides: if first.side is some(side) { [side] } else { [] },
     sightings: proof_only([first]),
@@ -66,9 +72,14 @@ pub fn Hole.fits(self, sighting: Sighting, reach: Reach) -> Bool {
   }
 
   sighting.point.is_within(reach.max_radius, @first_point)
-    and sighting.point.is_within(@uncertainty + sighting.uncertainty + reach.tolerance, @best_point)
+    and @is_near(sighting, reach.tolerance)
     and not (sighting.street is some(name) and @names.any(seen => not seen.agrees_with(name)))
     and not (sighting.side is some(side) and @sides.any(seen => seen.is_across_from(side)))
+}
+
+fn Hole.is_near(self, sighting: Sighting, tolerance: Length) -> Bool {
+  sighting.point.is_within(@uncertainty + sighting.uncertainty + tolerance, @best_point)
+    or @points.has_within(tolerance, sighting.point)
 }
 
 pub fn Hole.add(edit self, sighting: Sighting) {
@@ -80,6 +91,7 @@ pub fn Hole.add(edit self, sighting: Sighting) {
     @uncertainty = sighting.uncertainty
   }
 
+  @points.add(sighting.point)
   if sighting.street is some(name) { @names.push_unique(name) }
   if sighting.side is some(side) { @sides.push_unique(side) }
 }

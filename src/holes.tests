@@ -31,6 +31,12 @@ test "a precise sighting pins down a vague one" {
   expect fits_after([seen_at(0, 100), seen_at(20, 2), seen_at(-20, 100)], seen_at(29, 2))
 }
 
+test "a sighting fits within the tolerance of any earlier one, but not past the maximum radius" {
+  pulled_away = [seen_at(0, 100), seen_at(-48, 100), seen_at(-20, 100), seen_at(40, 0)]
+  expect fits_after(pulled_away, seen_at(each(-50, -43, -25, -15, -5, 5)))
+  expect not fits_after(pulled_away, seen_at(each(-51, -42, -26, -14, -6, 6)))
+}
+
 test "a sighting with no street doesn't join two streets" {
   expect fits_after([seen_at(0), seen_at(0, street: "Main")], seen_at(0, street: "Main St"))
   expect not fits_after([seen_at(0, street: "Main"), seen_at(0)], seen_at(0, street: "Oak"))

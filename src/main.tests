@@ -123,7 +123,7 @@ test "each distance has an option" with scenarios {
   expect_stamps(arguments, [
     (report(1, 0), 1, "new"),
     (report(1, 17), 1, "repeat"),
-    (report(1, 20), 2, "new"),
+    (report(1, -20), 2, "new"),
   ])
 }
 
@@ -133,7 +133,7 @@ test "the default distances are those in README.md" with scenarios {
   expect_stamps("", [
     (report(1, 0, members), 1, "new"),
     (line_for("report", 1, limit, members, centimeters: -5), 1, "repeat"),
-    (line_for("report", 1, limit, members, centimeters: 5), 2, "new"),
+    (line_for("report", 1, -limit, members, centimeters: -5), 2, "new"),
   ])
 }
 

@@ -63,7 +63,8 @@ pub spec fn fits_with(sightings: [Sighting], next: Sighting, reach: Reach) -> Bo
   if sightings.size == 0 { return false }
   best = sightings[most_precise_index(sightings)]
   are_within(reach.max_radius, next.point, sightings[0].point)
-    and are_within(best.uncertainty + next.uncertainty + reach.tolerance, next.point, best.point)
+    and (are_within(best.uncertainty + next.uncertainty + reach.tolerance, next.point, best.point)
+      or any earlier in sightings { are_within(reach.tolerance, next.point, earlier.point) })
     and (every earlier in sightings { not are_on_different_streets(earlier, next) })
     and every earlier in sightings { not are_on_opposite_sides(earlier, next) }
 }
