@@ -18,8 +18,11 @@ fn report(day: Int, meters: Int, members: Str = "") -> Text {
 
 fn repair(day: Int, meters: Int) -> Text { line_for("repair", day, meters, "") }
 
+// A repair that names its case has the number already.
 fn with_stamp(line: Str, number: Int, status: Str) -> Text {
-  "{line[..line.size - 1]},\"case\":{number},\"case_status\":\"{status}\"}\n"
+  member = ",\"case\":{number}"
+  added = if line.contains(member) { "" } else { member }
+  "{line[..line.size - 1]}{added},\"case_status\":\"{status}\"}\n"
 }
 
 // Runs the tool on the lines, and expects each to come out with the number and status beside it.
@@ -161,6 +164,29 @@ test "a repair by number is closed, until its case is forgotten" with scenarios 
   })
 }
 
+test "a repair by number doesn't close a case that's too far away" with scenarios {
+  expect_stamps("", [
+    (report(1, 0), 1, "new"),
+    (line_for("repair", 2, 900, `,"case":1`), 1, "too_far"),
+    (line_for("repair", 2, 71, `,"case":1`), 1, "too_far"),
+    (report(3, 0), 1, "repeat"),
+    (line_for("repair", 4, 69, `,"case":1`), 1, "closed"),
+    (report(5, 0), 1, "possible_failed_patch"),
+    (report(5, 2000, `,"uncertainty":200`), 2, "new"),
+    (line_for("repair", 6, 2240, `,"case":2,"uncertainty":3`), 2, "closed"),
+  ])
+}
+
+test "a repair that's too far away doesn't restart the recent period" with scenarios {
+  expect_stamps("--patch-days 2", [
+    (report(1, 0), 1, "new"),
+    (`{"type":"repair","time":"2027-01-02T08:00:00Z","case":1,"lat":null,"lon":null}`, 1, "closed"),
+    (line_for("repair", 4, 900, `,"case":1`), 1, "too_far"),
+    (line_for("repair", 5, 900, `,"case":1`), 1, "forgotten"),
+    (report(5, 0), 2, "new"),
+  ])
+}
+
 test "it reads a file or standard input, and skips blank lines" with scenarios {
   stamped = CommandResult { stdout: with_stamp(report(1, 0), 1, "new") }
   with_tool(() => {
@@ -186,6 +212,10 @@ test "a bad line ends the run, after the lines before it are written" with scena
     (concat([report(1, 0)]), "its time is before the previous line's"),
     (concat([report(2, 0, `,"case":9`)]), `"case": is already there, and can't change`),
     (concat([line_for("repair", 2, 0, `,"case":2`)]), "no case has had that number"),
+    (
+      concat([`{"type":"repair","time":"2027-01-02T08:00:00Z","case":1,"lat":45}`]),
+      `"lon": is needed`,
+    ),
     (concat(["\{}"]), `"time": is needed`),
     (List.filled(1, u8(0xff)), "it isn't UTF-8"),
   )
