@@ -73,7 +73,18 @@ test "an old log's street names agree as they always did" with scenarios {
   })
 }
 
-data Written { latitude: F64, longitude: F64, direction: Text }
+data Written { latitude: F64, longitude: F64, uncertainty: Int, direction: Text }
+
+fn Written.read(line: Str) -> Written? {
+  doc = json.parse(line)
+  if not doc.at("lat").has_value() { return none }
+  Written {
+    latitude: doc.at("lat").decode<F64>(),
+    longitude: doc.at("lon").decode<F64>(),
+    uncertainty: doc.at("uncertainty").int(),
+    direction: doc.at("direction").text(),
+  }
+}
 
 // This treats the block as flat, with the published lengths of a degree at 45 degrees north.
 fn meters_between(a: Written, b: Written) -> F64 {
@@ -89,15 +100,8 @@ test "no case that's written crosses the road or outgrows its radius" (seed: u16
     var cases = Map<Int, List<Written>>()
     for index, line in output_for(log) {
       expect line.starts_with(log[index].trim_suffix("}"))
-      doc = json.parse(line)
-      if not doc.at("lat").has_value() { continue }
-      written = Written {
-        latitude: doc.at("lat").decode<F64>(),
-        longitude: doc.at("lon").decode<F64>(),
-        direction: doc.at("direction").text(),
-      }
-
-      cases.get_or_insert(doc.at("case").int(), []).push(written)
+      written = Written.read(line) else continue
+      cases.get_or_insert(json.parse(line).at("case").int(), []).push(written)
     }
 
     for _, case in cases {
@@ -105,5 +109,39 @@ test "no case that's written crosses the road or outgrows its radius" (seed: u16
       directions = Set.of(case.map(written => written.direction))
       expect not (directions.has("N") and directions.has("S"))
     }
+  })
+}
+
+fn stamps_for(log: [Text]) -> List<(Int, Text)> {
+  output_for(log).map(line => {
+    doc = json.parse(line)
+    (doc.at("case").int(), "{doc.at("case_status").text()}")
+  })
+}
+
+// Here every repair names case 1, wherever the crew worked, so most of the numbers are mistyped.
+test "a repair only closes a hole that's near it, or else changes nothing" (seed: u16)
+    with scenarios {
+  log = any_log(seed).map(line => line.replace(`"repair","lat"`, `"repair","case":1,"lat"`))
+  start = log.find_where(line => line.contains("report")) else panic("most lines are reports")
+  scenarios.run(main.main, autostart: false, () => {
+    stamps = stamps_for(log[start..])
+    var reports = List<Written>(), kept = List<Text>()
+    for index, line in log[start..] {
+      (number, status) = stamps[index]
+      if status != "too_far" { kept.push(line) }
+      if number != 1 or status == "forgotten" { continue }
+      written = Written.read(line) else continue
+      if line.contains("report") {
+        reports.push(written)
+        continue
+      }
+
+      best = reports.sorted_by(report => report.uncertainty)[0]
+      excess = meters_between(written, best) - F64(written.uncertainty + best.uncertainty + 50)
+      expect if status == "closed" { excess < 0.02 } else { status == "too_far" and excess > -0.02 }
+    }
+
+    expect stamps_for(kept) == stamps.filter(stamp => stamp.1 != "too_far")
   })
 }
