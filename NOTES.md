@@ -17,8 +17,6 @@ SPEC.md leaves these open. Each says what the program does meanwhile.
   cases, run the whole log again with the same options.
 - **Should a bad line be skipped?** No, it stops the run. If it were skipped and mended later, the
   next run would give other numbers to the lines after it.
-- **Should a repair be refused if its `case` and its position disagree?** It isn't. It goes by `case`
-  alone, so a mistyped number closes another hole, however far away.
 - **Should output to the input file be refused?** It isn't. `potholes log >> log` succeeds, and the
   next run refuses the stamped lines that it added.
 - **Is there a limit on a line's size, or on the cases within one radius?** No. Each line is held in
@@ -41,6 +39,7 @@ SPEC.md leaves these open. Each says what the program does meanwhile.
 8. Every two street names in a case agree. "Main St" never brings "N Main St" and "S Main St"
    together.
 9. A report that's sent again never starts a new case while its first case is remembered.
+10. A repair that's `too_far` changes no case, and doesn't restart a recent period.
 
 ## Other rules
 - Blank lines are dropped, and so are byte-order marks at the start of any line and whitespace at
@@ -51,6 +50,7 @@ SPEC.md leaves these open. Each says what the program does meanwhile.
   counts here, and a repair with `"case": null` is refused too, since a stamp can't replace a field.
 - A repair by position is matched as a report is, and closes one case. If the nearest is closed
   already, its recent period starts again.
+- A repair by number with no position ignores its `uncertainty`, even a bad one.
 - Lines with the same time are taken in the order given.
 - Any time in a leap second counts as the start of the second after it.
 - A day is 24 hours, and a report at the very end of the period is still a possible failed patch.

@@ -36,7 +36,7 @@ all of it with the same options. Two million lines take about 16 seconds.
 | `street` | Optional. The street's name, with no house number. `unknown` or `N/A` counts as missing |
 | `direction` | Optional. The direction of travel: `N`, `NE` and so on, or as in `NB`, `north` or `northbound` |
 | `divided` | Optional. `false` if the road isn't divided. Otherwise it's taken to be |
-| `case` | Only in a repair, in place of a position: the case that it closes |
+| `case` | Only in a repair: the case that it closes. The position is then optional, but half of one is a bad line |
 
 Other fields pass through untouched.
 
@@ -62,8 +62,12 @@ A line fits an open or recently closed case if all of these hold:
   angle or more, unless both say `"divided": false`.
 
 It joins the fitting case whose most precise location is nearest, or the older one in a tie. If none
-fits, it starts a new case. A repair that names its case skips all of this, and any position, street
-or direction that it has is ignored.
+fits, it starts a new case.
+
+A repair that names its case skips all of this. Its street and direction are ignored, and it never
+moves the case. If it gives a position, that guards against a mistyped number: the repair is `too_far`
+if it's farther from the case's most precise location than their two uncertainties plus the maximum
+radius.
 
 | `case_status` | Meaning |
 |-|-|
@@ -72,6 +76,7 @@ or direction that it has is ignored.
 | `possible_failed_patch` | A report of a case that was recently repaired. The case is open again |
 | `closed` | A repair, which closed this case. A hole that nobody reported gets a new number |
 | `forgotten` | A repair that names a case that was closed too long ago. Nothing changes |
+| `too_far` | A repair that names a remembered case, but was made too far from it. Nothing changes, and the run goes on |
 
 ## When street names agree
 Letter case, accents, most punctuation, zero-width spaces and the abbreviations in src/streets.stet
@@ -96,9 +101,10 @@ and a side of the road. The rules about places leave out a repair that names its
   case that it fits, or the older one in a tie, and starts a new case only if it fits none.
 - A report that's sent again never starts a new case while its first case is remembered.
 - A report is labeled as a possible failed patch exactly when its case had a recent repair.
-- A repair by position is always `closed`. One by number is `closed` if its case is remembered,
-  `forgotten` if it no longer is, and refused if the number was never given. Other cases stay as
-  they are.
+- A repair by position is always `closed`. One by number is refused if the number was never given,
+  and `forgotten` if its case is no longer remembered. Otherwise it's `too_far` exactly when its
+  position is beyond the limit above, and else `closed`. Other cases stay as they are.
+- A repair that's `too_far` changes no case, and doesn't restart a recent period.
 - A case is forgotten exactly when it's closed and its repair is no longer recent.
 
 These are proved of each line that's taken from the input:

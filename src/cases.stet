@@ -1,9 +1,9 @@
 // The cases that are remembered, and the choice of a case for each report and repair.
 import ./grid { Cell, Grid }
-import ./holes { Hole, Reach, Sighting }
-import ./rules { fits_with, may_share_a_case, most_precise_index, squared_gap }
+import ./holes { Hole, Position, Reach, Sighting }
+import ./rules { fits_with, is_too_far, may_share_a_case, most_precise_index, squared_gap }
 
-pub type Status = new | repeat | possible_failed_patch | closed | forgotten
+pub type Status = new | repeat | possible_failed_patch | closed | forgotten | too_far
 pub data Stamp { number: Int, status: Status }
 
 type Case { hole: Hole, is_open: Bool = true, repaired_at: Moment? = none }
@@ -146,20 +146,27 @@ pub fn Casebook.repair_at(edit self, sighting: Sighting) -> Stamp {
   @close(number)
 }
 
-pub fn Casebook.repair_of(edit self, number: Int) -> Stamp {
+pub fn Casebook.repair_of(edit self, number: Int, position: Position?) -> Stamp {
   claim @history == old @history
   claim fails == not (1 <= number <= @history.size)
   claim if succeeds { result.number == number }
-  claim if (old @cases).has(number) {
-    succeeds and result.status == :closed and @has_just_closed(number)
-  } else {
+  claim if not (old @cases).has(number) {
     identical(self, old self) and (fails or result.status == :forgotten)
+  } else if position is some(place) and is_too_far(@history[number - 1], place, @reach.max_radius) {
+    identical(self, old self) and succeeds and result.status == :too_far
+  } else {
+    succeeds and result.status == :closed and @has_just_closed(number)
   }
 
   claim changes_only(number, old self, self)
 
   if not 1 <= number <= @last_number { fail Refusal.no_such_case }
-  if @cases.has(number) { @close(number) } else { Stamp { number, status: :forgotten } }
+  case = @cases.get(number) else return Stamp { number, status: :forgotten }
+  if position is some(place) and not case.hole.could_be_at(place, @reach.max_radius) {
+    return Stamp { number, status: :too_far }
+  }
+
+  @close(number)
 }
 
 fn Casebook.close(edit self, number: Int) -> Stamp {

@@ -91,10 +91,23 @@ test "a repair closes only its own case, even if it's sent twice" {
 test "a repair can name its case" {
   var book = new_book()
   _ = book.report(seen_at(0))
-  expect book.repair_of(each(-1, 0, 2)) fails Refusal.no_such_case
-  expect book.repair_of(1) == Stamp { number: 1, status: :closed }
+  expect book.repair_of(each(-1, 0, 2), none) fails Refusal.no_such_case
+  expect book.repair_of(1, none) == Stamp { number: 1, status: :closed }
   expect book.report(seen_at(0)) == Stamp { number: 1, status: :possible_failed_patch }
-  _ = book.repair_of(1)
+  _ = book.repair_of(1, none)
   book.advance_to(day(31))
-  expect book.repair_of(1) == Stamp { number: 1, status: :forgotten }
+  expect book.repair_of(1, none) == Stamp { number: 1, status: :forgotten }
+}
+
+fn worked_at(position: Int, uncertainty: Int) -> Position {
+  sighting = seen_at(position, uncertainty)
+  Position { point: sighting.point, uncertainty: sighting.uncertainty }
+}
+
+test "a repair by number is measured from the most precise location, and doesn't move the case" {
+  var book = new_book()
+  for sighting in [seen_at(0, 40), seen_at(30, 2)] { _ = book.report(sighting) }
+  expect book.repair_of(1, worked_at(each(-24, 84), 1)).status == :too_far
+  expect book.repair_of(1, worked_at(each(-23, 83), 1)).status == :closed
+  expect book.report(seen_at(-23, 1)) == Stamp { number: 2, status: :new }
 }

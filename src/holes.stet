@@ -1,12 +1,15 @@
 // What's known of one hole, and whether another sighting could be of the same one.
 import ./geo { Length, Point }
 import ./points { PointSet }
-import ./rules { fits_with, may_share_a_case, most_precise_index }
+import ./rules { fits_with, is_too_far, may_share_a_case, most_precise_index }
 import ./sides { Side }
 import ./streets { Street }
 
 // Where one line of input says that a hole is.
 pub data Sighting { point: Point, uncertainty: Length, street: Street?, side: Side? }
+
+// Where a repair that names its case says that the crew worked.
+pub data Position { point: Point, uncertainty: Length }
 
 pub data Reach {
   max_radius: Length,  // from a hole's first location
@@ -80,6 +83,12 @@ pub fn Hole.fits(self, sighting: Sighting, reach: Reach) -> Bool {
 fn Hole.is_near(self, sighting: Sighting, tolerance: Length) -> Bool {
   sighting.point.is_within(@uncertainty + sighting.uncertainty + tolerance, @best_point)
     or @points.has_within(tolerance, sighting.point)
+}
+
+pub fn Hole.could_be_at(self, position: Position, max_radius: Length) -> Bool {
+  claim result == not is_too_far(@sightings, position, max_radius)
+
+  position.point.is_within(@uncertainty + position.uncertainty + max_radius, @best_point)
 }
 
 pub fn Hole.add(edit self, sighting: Sighting) {

@@ -3,11 +3,15 @@ import json
 import time
 import ./cases { Stamp, Status }
 import ./geo { Latitude, Length, Longitude, Meters, Point }
-import ./holes { Sighting }
+import ./holes { Position, Sighting }
 import ./sides { Direction, Side }
 import ./streets { Street }
 
-pub type Event = report(Sighting) | repair_at(Sighting) | repair_of(case_number: Int)
+pub type Event =
+  | report(Sighting)
+  | repair_at(Sighting)
+  | repair_of(case_number: Int, position: Position?)
+
 pub data Entry { time: Moment, event: Event }
 
 const byte_order_mark = "\u{feff}"
@@ -31,7 +35,7 @@ pub fn read(line: Str, default_uncertainty: Length) -> Entry {
     event: read_event(object, default_uncertainty),
   }
 
-  if entry.event is not :repair_of(_) { refuse_if_present(object, "case") }
+  if entry.event is not :repair_of(_, _) { refuse_if_present(object, "case") }
   refuse_if_present(object, "case_status")
   entry
 }
@@ -44,7 +48,8 @@ fn read_event(object: json.Node, default_uncertainty: Length) -> Event {
   kind = object.at("type")
   match kind.text() {
     "report" => :report(read_sighting(object, default_uncertainty))
-    "repair" if object.get("case") is some(number) => :repair_of(number.int())
+    "repair" if object.get("case") is some(number) =>
+      :repair_of(number.int(), read_optional_position(object, default_uncertainty))
     "repair" => :repair_at(read_sighting(object, default_uncertainty))
     else => fail kind.error("must be report or repair")
   }
@@ -60,7 +65,7 @@ fn read_time(field: json.Node) -> Moment {
   if is_leap_second { moment.round_down(1s) } else { moment }
 }
 
-fn read_sighting(object: json.Node, default_uncertainty: Length) -> Sighting {
+fn read_position(object: json.Node, default_uncertainty: Length) -> Position {
   point = Point.at(object.at("lat").decode<Latitude>(), object.at("lon").decode<Longitude>())
   field = object.at("uncertainty")
   uncertainty = if field.has_value() {
@@ -69,6 +74,16 @@ fn read_sighting(object: json.Node, default_uncertainty: Length) -> Sighting {
     default_uncertainty
   }
 
+  Position { point, uncertainty }
+}
+
+fn read_optional_position(object: json.Node, default_uncertainty: Length) -> Position? {
+  is_given = object.at("lat").has_value() or object.at("lon").has_value()
+  if is_given { read_position(object, default_uncertainty) } else { none }
+}
+
+fn read_sighting(object: json.Node, default_uncertainty: Length) -> Sighting {
+  Position { point, uncertainty } = read_position(object, default_uncertainty)
   street = Street.read(object.at("street").opt_text() else "")
   Sighting { point, uncertainty, street, side: read_side(object) }
 }
@@ -88,7 +103,7 @@ pub fn stamped(line: Str, event: Event, stamp: Stamp) -> Text {
   claim is_stamped(result, line, event, stamp)
 
   members = line.trim_end().strip_suffix("}") else panic("the line was read as an object")
-  number = if event is :repair_of(_) { "" } else { ",\"case\":{stamp.number}" }
+  number = if event is :repair_of(_, _) { "" } else { ",\"case\":{stamp.number}" }
   "{members}{number},\"case_status\":\"{stamp.status.name}\"}"
 }
 
@@ -109,13 +124,14 @@ spec fn word_for(status: Status) -> [u8] {
     :possible_failed_patch => "possible_failed_patch"
     :closed => "closed"
     :forgotten => "forgotten"
+    :too_far => "too_far"
   }
 }
 
 // A repair that names its case has the number already.
 spec fn members_for(event: Event, stamp: Stamp) -> [u8] {
   status = `,"case_status":"`.bytes + word_for(stamp.status) + ['"']
-  if event is :repair_of(_) { return status }
+  if event is :repair_of(_, _) { return status }
   `,"case":`.bytes + signed_decimal(stamp.number) + status
 }
 

@@ -85,15 +85,36 @@ test "a line can't be stamped twice" {
 
 test "a repair that names its case keeps that number, and needs no position" {
   line = `{"type":"repair","time":"1970-01-01T00:00:00Z","case":7}`
-  expect read(line, 0).event == :repair_of(7)
-  expect read(line.replace("7}", `7,"lat":1,"lon":2}`), 0).event == :repair_of(7)
-  output = stamped(line, :repair_of(7), Stamp { number: 7, status: :closed })
+  expect read(line, 0).event == :repair_of(7, none)
+  output = stamped(line, :repair_of(7, none), Stamp { number: 7, status: :closed })
   expect output == line.replace("7}", `7,"case_status":"closed"}`)
   expect problem(output) == `"case_status": is already there, and can't change`
   expect read(line.replace("7}", each("null}", `"7"}`, "7.5}")), 0) fails json.Error {
     path: "case",
     ..,
   }
+}
+
+fn repair_with(members: Str) -> Text {
+  `{"type":"repair","time":"1970-01-01T00:00:00Z","case":7,` + members + "}"
+}
+
+test "a repair that names its case has its position read as a report's is" {
+  point = Point.at(1.0, 2.0)
+  expect read(repair_with(`"lat":1,"lon":2`), 1000).event
+    == :repair_of(7, Position { point, uncertainty: 1000 })
+  expect read(repair_with(`"lat":1,"lon":2,"uncertainty":3`), 1000).event
+    == :repair_of(7, Position { point, uncertainty: 300 })
+  expect problem(repair_with(`"lon":2`)) == `"lat": is needed`
+  expect problem(repair_with(`"lat":1,"lon":null`)) == `"lon": is null`
+  expect problem(repair_with(`"lat":91,"lon":2`)) == `"lat": must be -90 to 90`
+  expect problem(repair_with(`"lat":1,"lon":2,"uncertainty":-1`))
+    == `"uncertainty": must be 0 to 10000000 meters`
+}
+
+test "a repair that names its case has no use for a street, a side or an uncertainty alone" {
+  expect problem(repair_with(`"lat":1,"lon":2,"street":5,"direction":"up","divided":0`)) == "none"
+  expect read(repair_with(`"lat":null,"uncertainty":-1`), 0).event == :repair_of(7, none)
 }
 
 test "a stamp leaves the rest of the line as it was" {

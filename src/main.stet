@@ -61,9 +61,11 @@ fn stamp_line(edit book: Casebook, bytes: [u8], default_uncertainty: Length) -> 
   stamp = match entry.event {
     :report(sighting) => book.report(sighting)
     :repair_at(sighting) => book.repair_at(sighting)
-    :repair_of(number) => book.repair_of(number)
+    :repair_of(number, position) => book.repair_of(number, position)
   }
 
+  // This is the stamp that the claim above asks for.
+  prove was_answered(entry, stamp) and is_on_record(old book, book, entry, stamp)
   lines.stamped(line, entry.event, stamp)
 }
 
@@ -152,7 +154,7 @@ spec fn questions_asked() -> Int {
 // The entry is earlier than the line before it, or names a number that was never given.
 spec fn is_out_of_place(book: Casebook, entry: Entry) -> Bool {
   entry.time < book.now
-    or (entry.event is :repair_of(number) and not 1 <= number <= book.history.size)
+    or (entry.event is :repair_of(number, _) and not 1 <= number <= book.history.size)
 }
 
 // A casebook gave this stamp when it was asked about the entry, at the entry's time.
@@ -164,8 +166,8 @@ spec fn was_answered(entry: Entry, stamp: Stamp) -> Bool {
     :repair_at(sighting) => any Casebook.repair_at(book, asked) returned answer {
       book.now == entry.time and asked == sighting and answer == stamp
     }
-    :repair_of(number) => any Casebook.repair_of(book, asked) returned answer {
-      book.now == entry.time and asked == number and answer == stamp
+    :repair_of(number, position) => any Casebook.repair_of(book, asked, place) returned answer {
+      book.now == entry.time and asked == number and place == position and answer == stamp
     }
   }
 }
@@ -177,6 +179,6 @@ spec fn is_on_record(before: Casebook, after: Casebook, entry: Entry, stamp: Sta
     and match entry.event {
       :report(sighting) | :repair_at(sighting) =>
         cases.was_filed(before, after, stamp.number, sighting)
-      :repair_of(number) => stamp.number == number and after.history == before.history
+      :repair_of(number, _) => stamp.number == number and after.history == before.history
     }
 }

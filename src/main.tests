@@ -151,7 +151,7 @@ test "a repair is recent for 30 days by default" with scenarios {
 }
 
 test "a repair by number is closed, until its case is forgotten" with scenarios {
-  by_number = [2, 3, 11].map(day => line_for("repair", day, 900, `,"case":1`))
+  by_number = [2, 3, 11].map(day => line_for("repair", day, 60, `,"case":1`))
   answers = ["closed", "closed", "forgotten"]
   var stdout = with_stamp(report(1, 0), 1, "new")
   for index, line in by_number {

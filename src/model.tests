@@ -3,7 +3,7 @@
 import random
 import ./cases { Casebook, Stamp, Status }
 import ./geo { Point }
-import ./holes { Reach, Sighting }
+import ./holes { Position, Reach, Sighting }
 import ./sides { Direction, Side }
 import ./streets { Street }
 
@@ -97,9 +97,16 @@ fn Model.report(edit self, sighting: Line) -> Stamp {
   Stamp { number: index + 1, status }
 }
 
-fn Model.repair(edit self, index: Int) -> Stamp {
+fn Model.repair(edit self, index: Int, worked_at: Line? = none) -> Stamp {
   edit history = @histories[index]
   if not history.is_remembered(@today) { return Stamp { number: index + 1, status: :forgotten } }
+  best = history.most_precise()
+  if worked_at is some(line)
+      and squared_gap(best, line)
+        > square(best.uncertainty + line.uncertainty + @reach.max_radius) {
+    return Stamp { number: index + 1, status: :too_far }
+  }
+
   history.is_open = false
   history.repair_days.push(@today)
   Stamp { number: index + 1, status: :closed }
@@ -175,7 +182,12 @@ test "the casebook agrees with the model" (seed: u16) {
       }
       1 if not model.histories.is_empty() => {
         index = rng.below(model.histories.size)
-        expect book.repair_of(index + 1) == model.repair(index)
+        if rng.below(2) == 0 {
+          expect book.repair_of(index + 1, none) == model.repair(index)
+        } else {
+          position = Position { point: line.point, uncertainty: line.uncertainty }
+          expect book.repair_of(index + 1, position) == model.repair(index, worked_at: line)
+        }
       }
       else => expect book.report(sighting) == model.report(line)
     }

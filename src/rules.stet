@@ -1,7 +1,7 @@
 // Which lines may share a case number, and which have to. Only claims use this, and it calls none
 // of the code that it judges.
 import ./geo { Point }
-import ./holes { Reach, Sighting }
+import ./holes { Position, Reach, Sighting }
 import ./streets { Street }
 
 pub spec fn squared_gap(a: Point, b: Point) -> Int {
@@ -67,4 +67,11 @@ pub spec fn fits_with(sightings: [Sighting], next: Sighting, reach: Reach) -> Bo
       or any earlier in sightings { are_within(reach.tolerance, next.point, earlier.point) })
     and (every earlier in sightings { not are_on_different_streets(earlier, next) })
     and every earlier in sightings { not are_on_opposite_sides(earlier, next) }
+}
+
+// Whether a repair at this position can't be of the case that has these lines.
+pub spec fn is_too_far(sightings: [Sighting], repair: Position, max_radius: Int) -> Bool {
+  if sightings.size == 0 { return true }
+  best = sightings[most_precise_index(sightings)]
+  not are_within(best.uncertainty + repair.uncertainty + max_radius, repair.point, best.point)
 }
