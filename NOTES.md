@@ -1,27 +1,12 @@
 # Notes
 
 ## Open questions
-SPEC.md leaves these open. Each says what the program does meanwhile.
-
-- **Should a repair by position prefer an open case?** It doesn't, so that a notice that's sent twice
-  can't close a neighbor. But two repairs near two holes may then both close the same one. And one
-  with no direction may close the hole across the road, which is then forgotten unrepaired.
-- **Who knows that a road is divided?** There's no street map, so each line says. A road counts as
-  divided unless the line has `"divided": false`, because a spare case costs less than a lost hole.
-  So if one line leaves that out on an undivided road, it may start a spare case, or close one and
-  leave the real case open. `divided` is ignored in a line that has no direction.
-- **Which side is a report on if it gives no direction?** Nobody can tell, so it may join a case on
-  either side, and that may be the wrong one. It never brings the two sides into one case.
-- **Does a failed patch get a new number?** No. It's the same hole, so its case is reopened.
-- **Do cases outlive a run?** No. Numbers start at 1 and nothing is saved, so to go on with the same
-  cases, run the whole log again with the same options.
-- **Should a bad line be skipped?** No, it stops the run. If it were skipped and mended later, the
-  next run would give other numbers to the lines after it.
-- **Should output to the input file be refused?** It isn't. `potholes log >> log` succeeds, and the
-  next run refuses the stamped lines that it added.
-- **Is there a limit on a line's size, or on the cases within one radius?** No. Each line is held in
-  memory and compared with every case nearby. 40,000 cases at one spot take about 13 seconds, and
-  50,000 across a city take about 20 with `--max-radius 10000`.
+- **Is a name with two compass words read as the owner wants?** Nothing says how, and a change would
+  renumber logs once they're in use. Meanwhile:
+  - "N.W." and "North West" are one point. But the point is just the outer word if only one of the
+    two is spelled out ("N West End Ave"), or if both are and only a kind is left ("North West St").
+  - With a point at each end, either or both may be left out, so "N Main St W" agrees with
+    "Main St". They can't trade places, so "N 100 W" and "W 100 N" differ.
 
 ## Rules that must always hold
 1. A case number never changes once it's written, and is never given to another hole. Numbers are
@@ -49,7 +34,11 @@ SPEC.md leaves these open. Each says what the program does meanwhile.
 - A line that already has `case_status` is refused, and so is a report that has `case`. A null
   counts here, and a repair with `"case": null` is refused too, since a stamp can't replace a field.
 - A repair by position is matched as a report is, and closes one case. If the nearest is closed
-  already, its recent period starts again.
+  already, its recent period starts again. So a notice that's sent twice can't close a neighbor, but
+  two repairs near two holes may both close the same one.
+- One line without `"divided": false` on an undivided road may start a spare case, or close one and
+  leave the real case open. `divided` is ignored in a line that has no direction.
+- A report with no direction may join a case on either side, but never brings the two together.
 - A repair by number with no position ignores its `uncertainty`, even a bad one.
 - Lines with the same time are taken in the order given.
 - Any time in a leap second counts as the start of the second after it.
@@ -60,10 +49,12 @@ SPEC.md leaves these open. Each says what the program does meanwhile.
 - Spaces within a street's name don't count, so "S Park St" agrees with "Spark St". But a
   kind or a compass point can only be left out or moved if it's a word by itself.
 - A name's kind is its last word that could be one, unless that's its first word.
-- "N.W." and "North West" are one compass point. But the point is just the outer word if only one of
-  the two is spelled out ("N West End Ave"), or if both are and only a kind is left ("North West St").
-- A name with a compass point at each end agrees with the same name without either or both. They
-  can't trade places, so "N 100 W" and "W 100 N" differ.
 - Whitespace around "unknown" or "N/A" doesn't count, but "NA" and "Unknown Rd" are names.
 - A distance is 0 to 10,000 km in a straight line, and is rounded to centimeters.
 - `--patch-days` is 0 to 65,535.
+- Output to the input file isn't refused. `potholes log >> log` succeeds, and the next run refuses
+  the stamped lines that it added.
+- There's no limit on a line's size, or on the cases within one radius. Each line is compared with
+  every case nearby, so 40,000 cases at one spot take about 13 seconds, and 50,000 across a city take
+  about 10 with `--max-radius 10000`.
+- A case keeps each of its distinct positions and street names in memory until it's forgotten.

@@ -24,7 +24,8 @@ END
 ```
 
 Nothing is saved between runs. To keep the same numbers, add new lines to the end of one log and run
-all of it with the same options. Two million lines take about 16 seconds.
+all of it with the same options. Two million lines take about 6 seconds, and 200,000 reports around
+one hole take about one.
 
 ## Input
 | Field | Meaning |
@@ -64,6 +65,9 @@ A line fits an open or recently closed case if all of these hold:
 It joins the fitting case whose most precise location is nearest, or the older one in a tie. If none
 fits, it starts a new case.
 
+**A repair with neither a number nor a direction may close the hole across the road,** which is then
+forgotten unrepaired. So have crews give one or the other.
+
 A repair that names its case skips all of this. Its street and direction are ignored, and it never
 moves the case. If it gives a position, that guards against a mistyped number: the repair is `too_far`
 if it's farther from the case's most precise location than their two uncertainties plus the maximum
@@ -92,10 +96,10 @@ Other spellings don't agree, and give one hole two cases. Examples are "5 St" an
 
 ## What's proved, and what's tested
 These are proved for any sequence of lines, once each has been read into a time, a point, a street
-and a side of the road. The rules about places leave out a repair that names its case.
+and a side of the road. A repair that names its case doesn't count as one of that case's lines.
 - A line's case never changes, and a new case gets a number that was never used.
 - Two lines whose directions put them on opposite sides of a divided road never share a case. Nor do
-  two that name different streets.
+  two whose street names, as they were read, don't agree.
 - No line is beyond the maximum radius from its case's first location.
 - A line fits a case exactly when the four conditions above hold. It joins the nearest remembered
   case that it fits, or the older one in a tie, and starts a new case only if it fits none.
@@ -120,6 +124,7 @@ The proofs stop there. These are only tested:
 - Reading street names, with every abbreviation, kind and compass point, and so which spellings agree.
 - That the options and their defaults become the limits that the rules use, and the exit codes.
 - That a stamped line is valid JSON.
+- That the search of a case's earlier positions stays quick, and too shallow to overflow the stack.
 - That a longer log keeps the numbers of a shorter one. The proofs are about one run.
 
 Three things are checked as it runs, and would stop it: that a position is on the earth, that a
