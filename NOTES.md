@@ -1,12 +1,7 @@
 # Notes
 
 ## Open questions
-- **Is a name with two compass words read as the owner wants?** Nothing says how, and a change would
-  renumber logs once they're in use. Meanwhile:
-  - "N.W." and "North West" are one point. But the point is just the outer word if only one of the
-    two is spelled out ("N West End Ave"), or if both are and only a kind is left ("North West St").
-  - With a point at each end, either or both may be left out, so "N Main St W" agrees with
-    "Main St". They can't trade places, so "N 100 W" and "W 100 N" differ.
+None.
 
 ## Rules that must always hold
 1. A case number never changes once it's written, and is never given to another hole. Numbers are
@@ -19,12 +14,16 @@
    report is.
 6. An open case is never forgotten, and a closed one is forgotten once its repair is no longer
    recent.
-7. No report is lost or altered: each comes out as it went in, with only its stamp added. If one can't
-   be written, the run stops there and says so.
+7. No report is lost or altered by stamping: each comes out as it went in, with only its stamp added.
+   If one can't be written, the run stops there and says so.
 8. Every two street names in a case agree. "Main St" never brings "N Main St" and "S Main St"
    together.
 9. A report that's sent again never starts a new case while its first case is remembered.
 10. A repair that's `too_far` changes no case, and doesn't restart a recent period.
+11. In a work list, every open case is in exactly one stop, under the number that stamping gives it,
+    and no other case is listed.
+12. A stop never has lines from opposite sides of a divided road.
+13. A work list counts every waiting report exactly once.
 
 ## Other rules
 - Blank lines are dropped, and so are byte-order marks at the start of any line and whitespace at
@@ -49,6 +48,10 @@
 - Spaces within a street's name don't count, so "S Park St" agrees with "Spark St". But a
   kind or a compass point can only be left out or moved if it's a word by itself.
 - A name's kind is its last word that could be one, unless that's its first word.
+- "N.W." and "North West" are one compass point. But the point is just the outer word if only one of
+  the two is spelled out ("N West End Ave"), or if both are and only a kind is left ("North West St").
+- With a compass point at each end of a name, either or both may be left out, so "N Main St W" agrees
+  with "Main St". They can't trade places, so "N 100 W" and "W 100 N" differ.
 - Whitespace around "unknown" or "N/A" doesn't count, but "NA" and "Unknown Rd" are names.
 - A distance is 0 to 10,000 km in a straight line, and is rounded to centimeters.
 - `--patch-days` is 0 to 65,535.
@@ -58,3 +61,9 @@
   every case nearby, so 40,000 cases at one spot take about 13 seconds, and 50,000 across a city take
   about 10 with `--max-radius 10000`.
 - A case keeps each of its distinct positions and street names in memory until it's forgotten.
+- A stop's uncertainty is rounded to centimeters, as any distance is, before it's rounded up. So 5.004
+  is listed as 5, and 5.01 as 6.
+- A stop's `street` and `since` keep any JSON escapes that they were written with.
+- Every `closed` repair passes its case's neighbors by, even if nobody had reported that hole, or its
+  case was closed already.
+- If the reader of a work list goes away, as `| head` does, the exit code is 3. Stamping ends with 141.
