@@ -1,14 +1,14 @@
 // What's known of one hole, and whether another sighting could be of the same one.
 import ./geo { Length, Point }
 import ./points { PointSet }
-import ./rules { fits_with, is_too_far, may_share_a_case, most_precise_index }
+import ./rules { are_neighbors, fits_with, is_too_far, may_share_a_case, most_precise_index }
 import ./sides { Side }
 import ./streets { Street }
 
 // Where one line of input says that a hole is.
 pub data Sighting { point: Point, uncertainty: Length, street: Street?, side: Side? }
 
-// Where a repair that names its case says that the crew worked.
+// A place with no street or side, such as where a repair by number says that the crew worked.
 pub data Position { point: Point, uncertainty: Length }
 
 pub data Reach {
@@ -76,9 +76,15 @@ pub fn Hole.fits(self, sighting: Sighting, reach: Reach) -> Bool {
 
   sighting.point.is_within(reach.max_radius, @first_point)
     and @is_near(sighting, reach.tolerance)
-    and not (sighting.street is some(name) and @names.any(seen => not seen.agrees_with(name)))
-    and not (sighting.side is some(side) and @sides.any(seen => seen.is_across_from(side)))
+    and not (sighting.street is some(name) and @is_on_another_street_than(name))
+    and not (sighting.side is some(side) and @is_across_from(side))
 }
+
+fn Hole.is_on_another_street_than(self, name: Street) -> Bool {
+  @names.any(seen => not seen.agrees_with(name))
+}
+
+fn Hole.is_across_from(self, side: Side) -> Bool { @sides.any(seen => seen.is_across_from(side)) }
 
 fn Hole.is_near(self, sighting: Sighting, tolerance: Length) -> Bool {
   sighting.point.is_within(@uncertainty + sighting.uncertainty + tolerance, @best_point)
@@ -89,6 +95,18 @@ pub fn Hole.could_be_at(self, position: Position, max_radius: Length) -> Bool {
   claim result == not is_too_far(@sightings, position, max_radius)
 
   position.point.is_within(@uncertainty + position.uncertainty + max_radius, @best_point)
+}
+
+pub fn Hole.location(self) -> Position {
+  Position { point: @best_point, uncertainty: @uncertainty }
+}
+
+pub fn Hole.is_neighbor_of(self, other: Hole, max_radius: Length) -> Bool {
+  claim result == are_neighbors(@sightings, other.sightings, max_radius)
+
+  @could_be_at(other.location(), max_radius)
+    and not other.sides.any(side => @is_across_from(side))
+    and not other.names.any(name => @is_on_another_street_than(name))
 }
 
 pub fn Hole.add(edit self, sighting: Sighting) {

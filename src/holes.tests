@@ -59,3 +59,29 @@ test "both directions of an undivided road share a hole" {
   north = seen_at(0, going: :north, is_divided: false)
   expect fits_after([north], seen_at(0, going: :south, is_divided: false))
 }
+
+fn hole_of(sightings: [Sighting]) -> Hole {
+  var hole = Hole(sightings[0])
+  for sighting in sightings[1..] { hole.add(sighting) }
+  hole
+}
+
+fn make_neighbors(ours: [Sighting], theirs: [Sighting]) -> Bool {
+  answer = hole_of(ours).is_neighbor_of(hole_of(theirs), usual_reach.max_radius)
+  expect hole_of(theirs).is_neighbor_of(hole_of(ours), usual_reach.max_radius) == answer
+  answer
+}
+
+test "neighbors' most precise locations may be apart by their uncertainties and the radius" {
+  pinned_down = [seen_at(30, 900), seen_at(0, 3)]
+  expect make_neighbors(pinned_down, [seen_at(each(-60, 60), 7)])
+  expect not make_neighbors(pinned_down, [seen_at(each(-61, 61), 7)])
+}
+
+test "any line across the road or on another street keeps two holes from being neighbors" {
+  plain = seen_at(0, street: "Main St", going: :northeast)
+  ours = [plain, seen_at(0, street: "N Main St", going: :north)]
+  expect make_neighbors(ours, [plain, seen_at(0)])
+  expect not make_neighbors(ours, [plain, seen_at(0, street: "S Main St")])
+  expect not make_neighbors(ours, [plain, seen_at(0, going: :east)])
+}

@@ -75,3 +75,16 @@ pub spec fn is_too_far(sightings: [Sighting], repair: Position, max_radius: Int)
   best = sightings[most_precise_index(sightings)]
   not are_within(best.uncertainty + repair.uncertainty + max_radius, repair.point, best.point)
 }
+
+// Whether the cases that have these two lists of lines could be one hole.
+pub spec fn are_neighbors(ours: [Sighting], theirs: [Sighting], max_radius: Int) -> Bool {
+  if ours.size == 0 or theirs.size == 0 { return false }
+  one = ours[most_precise_index(ours)]
+  other = theirs[most_precise_index(theirs)]
+  are_within(one.uncertainty + other.uncertainty + max_radius, other.point, one.point)
+    and every a in ours {
+      every b in theirs {
+        not are_on_opposite_sides(a, b) and not are_on_different_streets(a, b)
+      }
+    }
+}
