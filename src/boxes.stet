@@ -1,5 +1,5 @@
 // The cubes that an octree divides space into, and the bounds that let a search skip them.
-import ./geo { Length, Point }
+import ./geo { Point }
 import ./rules { are_within }
 
 // The width of a cube in centimeters. The widest is more than the earth's radius.
@@ -25,7 +25,8 @@ pub fn Bounds.including(self, point: Point) -> Bounds {
   }
 }
 
-pub fn Bounds.is_within(self, radius: Length, place: Point) -> Bool {
+pub fn Bounds.is_within(self, radius: Int, place: Point) -> Bool {
+  require 0 <= radius <= 3_000_000_000
   claim every point: Point {
     if @holds(point) and are_within(radius, place, point) { result }
   }

@@ -1,0 +1,83 @@
+// Finds the uncertain places that could be near another, without looking at most of them. A grid
+// won't do, since one place that's uncertain by kilometers would set the size of every cell.
+import ./boxes { Bounds, Cube, Width, cube_at, widest_cube }
+import ./geo { Length }
+import ./holes { Position }
+
+const places_per_node = 8
+
+pub data Place { number: Int, position: Position }
+
+// This is an octree like PointSet. Each branch also knows its greatest uncertainty, so a vague
+// place only widens the search of the branches that lead to it.
+pub type PlaceSet { own: List<Place> = [], branches: List<Branch> = [] }
+
+type Branch { cube: Cube, bounds: Bounds, max_uncertainty: Length, places: PlaceSet }
+
+pub fn PlaceSet.new() -> PlaceSet { PlaceSet {} }
+
+pub fn PlaceSet.add(edit self, place: Place) { @add_by_cubes(place, widest_cube) }
+
+fn PlaceSet.add_by_cubes(edit self, place: Place, width: Width) {
+  // Any number of places may share a point, and no cube can part those.
+  if @own.size < places_per_node or width == 1 { return @own.push(place) }
+
+  Position { point, uncertainty } = place.position
+  cube = cube_at(point, width)
+  if @branches.find_where(branch => branch.cube == cube) is some(at) {
+    edit branch = @branches[at]
+    branch.bounds = branch.bounds.including(point)
+    branch.max_uncertainty = max(branch.max_uncertainty, uncertainty)
+    branch.places.add_by_cubes(place, width.ceil_div(2))
+  } else {
+    @branches.push(Branch {
+      cube,
+      bounds: Bounds { low: point, high: point },
+      max_uncertainty: uncertainty,
+      places: PlaceSet { own: [place] },
+    })
+  }
+}
+
+pub fn PlaceSet.remove(edit self, place: Place) {
+  @own.retain(other => other != place)
+  for edit branch in @branches { branch.remove(place) }
+  @branches.retain(branch => not branch.places.is_empty())
+}
+
+fn Branch.remove(edit self, place: Place) {
+  if not @bounds.is_within(0, place.position.point) { return }
+  @places.remove(place)
+  @max_uncertainty = @places.max_uncertainty()
+}
+
+fn PlaceSet.is_empty(self) -> Bool { @own.is_empty() and @branches.is_empty() }
+
+fn PlaceSet.max_uncertainty(self) -> Length {
+  var greatest: Length = 0
+  for place in @own { greatest = max(greatest, place.position.uncertainty) }
+  for branch in @branches { greatest = max(greatest, branch.max_uncertainty) }
+  greatest
+}
+
+// Returns the places that are no farther from the center than the two uncertainties plus the
+// margin.
+pub fn PlaceSet.near(self, center: Position, margin: Length) -> List<Place> {
+  var found = List<Place>()
+  @collect_near(center, margin, edit found)
+  found
+}
+
+fn PlaceSet.collect_near(self, center: Position, margin: Length, edit found: List<Place>) {
+  radius = center.uncertainty + margin
+  for place in @own {
+    Position { point, uncertainty } = place.position
+    if center.point.is_within(radius + uncertainty, point) { found.push(place) }
+  }
+
+  for branch in @branches {
+    if branch.bounds.is_within(radius + branch.max_uncertainty, center.point) {
+      branch.places.collect_near(center, margin, edit found)
+    }
+  }
+}
