@@ -1,5 +1,5 @@
 // Reads a line of input, which is a JSON object, and adds the stamp to it.
-import json
+import json { Json, RawJson }
 import time
 import ./cases { Stamp, Status }
 import ./geo { Latitude, Length, Longitude, Meters, Point }
@@ -13,6 +13,9 @@ pub type Event =
   | repair_of(case_number: Int, position: Position?)
 
 pub data Entry { time: Moment, event: Event }
+
+// The fields of a sighting that a work list copies, exactly as they were written.
+pub data Wording is Json { time: RawJson, lat: RawJson, lon: RawJson, street: RawJson? }
 
 const byte_order_mark = "\u{feff}"
 
@@ -97,6 +100,9 @@ fn read_side(object: json.Node) -> Side? {
   direction = Direction.read(word) else fail field.error("must be N, NE, E, SE, S, SW, W or NW")
   Side { direction, is_divided }
 }
+
+// This takes a second pass over the line, since a parsed document has lost its strings' escapes.
+pub fn read_wording(line: Str) -> Wording { json.decode<Wording>(line) }
 
 // The line isn't encoded again, so that the caller's own fields keep their exact spelling.
 pub fn stamped(line: Str, event: Event, stamp: Stamp) -> Text {

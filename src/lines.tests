@@ -123,3 +123,25 @@ test "a stamp leaves the rest of the line as it was" {
     status: :repeat,
   }) == ` { "id": 1.50, "more": {"a":"\u00e9}"} ,"case":7,"case_status":"repeat"}`
 }
+
+test "a sighting's wording keeps its digits and escapes" {
+  wording = read_wording(
+    `{"x":{"lat":1}, "l\u0061t" : 4.50E1 ,"lon":-0.0,"time":"\u0032027","street": "Caf\u00e9\/é" }`
+  )
+  expect wording.lat.text() == "4.50E1" and wording.lon.text() == "-0.0"
+  expect wording.time.text() == `"\u0032027"`
+  expect wording.street?.text() == `"Caf\u00e9\/é"`
+}
+
+test "a sighting that can be read has a wording, whatever else its line holds" {
+  members = each(
+    `,"street":null`,
+    `,"street":"Elm \ud800"`,
+    `,"\ud800":"\udc00\u0000"`,
+    `,"id":1e999,"Lat":1,"LON":2`,
+    ",\"deep\":{"[".repeat(20_000)}\{\"a\":1,\"a\":2}{"]".repeat(20_000)}",
+  )
+  line = " \t{start}{members}} \r"
+  expect problem(line) == "none"
+  expect read_wording(line).lat.text() == "45"
+}
