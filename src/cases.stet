@@ -6,7 +6,7 @@ import ./rules { fits_with, is_too_far, may_share_a_case, most_precise_index, sq
 pub type Status = new | repeat | possible_failed_patch | closed | forgotten | too_far
 pub data Stamp { number: Int, status: Status }
 
-type Case { hole: Hole, is_open: Bool = true, repaired_at: Moment? = none }
+pub data Case { hole: Hole, is_open: Bool = true, repaired_at: Moment? = none }
 
 data Repair { time: Moment, number: Int }
 
@@ -16,10 +16,10 @@ pub table Refusal | message: Str {
 }
 
 pub type Casebook {
-  reach: Reach,
+  pub readonly reach: Reach,
   patch_window: Duration,  // how long a repair counts as recent
   pub readonly now: Moment = earliest,
-  cases: Map<Int, Case> = Map(),
+  pub readonly cases: Map<Int, Case> = Map(),
   last_number: Int = 0,
   grid: Grid,                               // the cases by their first locations
   recent_repairs: Deque<Repair> = Deque(),  // oldest first

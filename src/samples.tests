@@ -1,6 +1,8 @@
 // Sightings along one straight road, for the other tests.
+import json
 import ./geo { Point }
 import ./holes { Reach, Sighting }
+import ./lines { Wording }
 import ./sides { Direction, Side }
 import ./streets { Street }
 
@@ -20,4 +22,10 @@ pub fn seen_at(
     street: Street.read(street),
     side: going.map(direction => Side { direction, is_divided }),
   }
+}
+
+// Every field is the line's number, so that a test can see which line each was copied from.
+pub fn worded(line_number: Int) -> Wording {
+  raw = json.encode_raw(line_number)
+  Wording { time: raw, lat: raw, lon: raw, street: raw }
 }
