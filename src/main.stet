@@ -1,4 +1,4 @@
-// potholes [FILE]
+// potholes [--work-list] [FILE]
 //
 // Exits with 1 at a bad line, with 2 for a bad option or input that can't be read, and with 3 if
 // output was lost.
@@ -8,10 +8,12 @@ import cli
 import io
 import json
 import system
+import ./backlog { Backlog }
 import ./cases { Casebook, Stamp }
 import ./geo { Length, Meters }
 import ./holes { Reach }
 import ./lines { Entry }
+import ./work_list
 
 // Adds a case number to each pothole report, so that reports of the same hole share one.
 data Options {
@@ -20,6 +22,7 @@ data Options {
   tolerance: Meters = 5.0,             // how far apart two exact reports of one hole may be
   default_uncertainty: Meters = 10.0,  // for a line that gives none
   patch_days: u16 = 30,                // how long after a repair a report may be a failed patch
+  work_list: Bool,                     // list the stops that crews should make, and stamp nothing
 }
 
 Options is cli.Cli {
@@ -27,8 +30,15 @@ Options is cli.Cli {
   max_radius as "--max-radius METERS",
   tolerance as "--tolerance METERS",
   default_uncertainty as "--default-uncertainty METERS",
-  patch_days as "--patch-days DAYS"
+  patch_days as "--patch-days DAYS",
+  work_list as "--work-list"
 }
+
+fn Options.reach(self) -> Reach {
+  Reach { max_radius: geo.length(@max_radius), tolerance: geo.length(@tolerance) }
+}
+
+fn Options.patch_window(self) -> Duration { 24h * @patch_days }
 
 type NotUtf8 {}
 type OutputLost {}
@@ -98,36 +108,29 @@ fn pass_line_on(edit book: Casebook, raw_line: [u8], default_uncertainty: Length
   if Stdout.flush() is not :done { fail OutputLost {} }
 }
 
+fn record_line(edit backlog: Backlog, raw_line: [u8], default_uncertainty: Length) {
+  bytes = lines.without_marks(raw_line)
+  if bytes.trim().is_empty() { return }
+  line = bytes.utf8() else fail NotUtf8 {}
+  entry = lines.read(line, default_uncertainty)
+  backlog.advance_to(entry.time)
+  match entry.event {
+    :report(sighting) => backlog.report(sighting, lines.read_wording(line))
+    :repair_at(sighting) => backlog.repair_at(sighting, lines.read_wording(line))
+    :repair_of(number, position) => backlog.repair_of(number, position)
+  }
+}
+
 fn report_bad_line(line_number: Int, problem: Str) -> u8 {
   io.report(1, "potholes: line {line_number}: {system.unquoted_line(problem)}")
 }
 
-// Returns the exit code.
-fn stamp_input(options: Options) -> u8 {
-  claim never uses Stdout except [pass_line_on]
-  claim Casebook.new.calls.size == 1
-
-  // No line is passed on after one that was bad or lost, and the run then reports a failure.
-  claim before pass_line_on(_, _, _) { pass_line_on never failed }
-  claim if pass_line_on failed _ { result != 0 }
-
-  default_uncertainty = geo.length(options.default_uncertainty)
-  reach = Reach {
-    max_radius: geo.length(options.max_radius),
-    tolerance: geo.length(options.tolerance),
-  }
-
-  // A bad line ends the run. If it were skipped and mended later, the lines after it would get
-  // other numbers in the next run.
-  var book = Casebook(reach, 24h * options.patch_days), line_number = 0
-  io.reader_or_stdin(options.file?.path()).each_line(line => {
-    claim pass_line_on.calls.size == 1
-    claim before pass_line_on(asked, passed, _) { identical(asked, old book) and passed == line }
-    claim every pass_line_on(left, _, _) returned _ { identical(book, left) }
-
-    line_number += 1
-    pass_line_on(edit book, line, default_uncertainty)
-  }) catch e {
+// Runs a pass over the log, which counts the lines that it takes, and reports any failure.
+fn exit_code_of(
+  read_log: fn(edit Int) fails NotUtf8 | json.Error | cases.Refusal | io.Error | OutputLost,
+) -> u8 {
+  var line_number = 0
+  read_log(edit line_number) catch e {
     return match e {
       NotUtf8(_) => report_bad_line(line_number, "it isn't UTF-8")
       json.Error(mistake) => report_bad_line(line_number, "{mistake}")
@@ -140,9 +143,53 @@ fn stamp_input(options: Options) -> u8 {
   0
 }
 
+// Returns the exit code.
+fn stamp_input(options: Options) -> u8 {
+  claim never uses Stdout except [pass_line_on]
+  claim Casebook.new.calls.size == 1
+
+  // No line is passed on after one that was bad or lost, and the run then reports a failure.
+  claim before pass_line_on(_, _, _) { pass_line_on never failed }
+  claim if pass_line_on failed _ { result != 0 }
+
+  default_uncertainty = geo.length(options.default_uncertainty)
+
+  // A bad line ends the run. If it were skipped and mended later, the lines after it would get
+  // other numbers in the next run.
+  var book = Casebook(options.reach(), options.patch_window())
+  exit_code_of((edit line_number) => io.reader_or_stdin(options.file?.path()).each_line(line => {
+    claim pass_line_on.calls.size == 1
+    claim before pass_line_on(asked, passed, _) { identical(asked, old book) and passed == line }
+    claim every pass_line_on(left, _, _) returned _ { identical(book, left) }
+
+    line_number += 1
+    pass_line_on(edit book, line, default_uncertainty)
+  }))
+}
+
+// Returns the exit code.
+fn list_work(options: Options) -> u8 {
+  default_uncertainty = geo.length(options.default_uncertainty)
+  var backlog = Backlog(options.reach(), options.patch_window())
+  exit_code = exit_code_of((edit line_number) => {
+    io.reader_or_stdin(options.file?.path()).each_line(line => {
+      line_number += 1
+      record_line(edit backlog, line, default_uncertainty)
+    })
+  })
+
+  if exit_code != 0 { return exit_code }
+
+  io.write_stdout(work_list.text(backlog)) catch _ {
+    return io.report(3, "potholes: the work list is incomplete")
+  }
+
+  0
+}
+
 fn main() -> u8 {
   options = cli.read<Options>("potholes") catch e { return cli.report(e) }
-  stamp_input(options)
+  if options.work_list { list_work(options) } else { stamp_input(options) }
 }
 
 // The rest are terms for the claims above.

@@ -219,13 +219,12 @@ test "a bad line ends the run, after the lines before it are written" with scena
     (concat(["\{}"]), `"time": is needed`),
     (List.filled(1, u8(0xff)), "it isn't UTF-8"),
   )
+  input = concat([report(2, 0), "\n\n", bad, "\n", report(3, 0)])
+  stderr = "potholes: line 3: {problem}\n"
   with_tool(() => {
-    expect run_command("", input: concat([report(2, 0), "\n\n", bad, "\n", report(3, 0)]))
-      == CommandResult {
-        exit_code: 1,
-        stdout: with_stamp(report(2, 0), 1, "new"),
-        stderr: "potholes: line 3: {problem}\n",
-      }
+    expect run_command("", input: input)
+      == CommandResult { exit_code: 1, stdout: with_stamp(report(2, 0), 1, "new"), stderr }
+    expect run_command("--work-list", input: input) == CommandResult { exit_code: 1, stderr }
   })
 }
 
@@ -233,6 +232,7 @@ test "a missing file or a bad option exits with 2" with scenarios {
   with_tool(() => {
     expect run_command("x")
       == CommandResult { exit_code: 2, stderr: "potholes: \"x\": no such file or folder\n" }
+    expect run_command("--work-list x") == run_command("x")
     for radius in ["-1", "NaN", "inf", "1e8", "far"] {
       expect run_command("--max-radius {radius} in").exit_code == 2
     }

@@ -5,7 +5,7 @@ import ./holes { Hole }
 import ./places { Place, PlaceSet }
 
 // The numbers of a stop's cases, in the order that they entered it.
-pub type Stop = List<Int>
+pub type Stop = List<Int> where it.size > 0
 
 pub fn plan(cases: Map<Int, Case>, max_radius: Length) -> List<Stop> {
   var stops = List<Stop>(), locations = PlaceSet()

@@ -35,6 +35,10 @@ if [ -w /dev/full ]; then
   expect_exit 3 sh -c '"$PROGRAM" < in > /dev/full'
   expect_text err 'the output is incomplete'
 
+  expect_exit 3 sh -c '"$PROGRAM" --work-list in > /dev/full'
+  expect_text err 'the work list is incomplete'
+  expect_exit 0 sh -c '"$PROGRAM" --work-list < /dev/null > /dev/full'
+
   # A live feed never ends, so the loss has to be reported without waiting for that.
   mkfifo feed
   exec 3<> feed

@@ -1,0 +1,127 @@
+// Runs logs through the real main with --work-list.
+import server/scenarios { CommandResult, run_command, start_command }
+import ./main
+
+fn report(date: Str, members: Str, time: Str = "08:00:00Z") -> Text {
+  "\{\"type\":\"report\",\"time\":\"2027-{date}T{time}\",{members}}\n"
+}
+
+fn repair(date: Str, members: Str) -> Text { report(date, members).replace("report", "repair") }
+
+// Tries the log as a file, and as standard input.
+fn expect_list(options: Str, log: [Text], rows: [Text]) {
+  expected = CommandResult { stdout: rows.map(row => "{row}\n").join("") }
+  scenarios.run(main.main, autostart: false, files: [("log.jsonl", log.join(""))], () => {
+    expect run_command("--work-list {options} log.jsonl") == expected
+    expect run_command("--work-list {options}", input: log.join("")) == expected
+  })
+}
+
+test "a stop copies its fields as they were written, and more reports come first" with scenarios {
+  log = [
+    report("01-01", `"lat":45.0000,"lon":-93.26,"street":"Main St","direction":"N"`),
+    report("01-02", `"lat":45.0100,"lon":-93.26,"street":"unknown"`, time: "07:30:00-06:00"),
+    report(
+      "01-03",
+      `"lat":45.0101,"lon":-93.26,"uncertainty":2.4,"street":"oak ave.","direction":"southbound"`,
+    ),
+    report("01-04", `"lat":45.02,"lon":-93.26`),
+    report("01-05", `"lat":45.03,"lon":-93.26`),
+    repair("01-06", `"case":4`),
+  ]
+  expect_list("", log, [
+    `{"cases":[2],"lat":45.0101,"lon":-93.26,"uncertainty":3,"street":"oak ave.","direction":"S",`
+      + `"reports":2,"since":"2027-01-02T07:30:00-06:00","status":"open"}`,
+    `{"cases":[1],"lat":45.0000,"lon":-93.26,"uncertainty":10,"street":"Main St","direction":"N",`
+      + `"reports":1,"since":"2027-01-01T08:00:00Z","status":"open"}`,
+    `{"cases":[3],"lat":45.02,"lon":-93.26,"uncertainty":10,"street":null,"direction":null,`
+      + `"reports":1,"since":"2027-01-04T08:00:00Z","status":"open"}`,
+  ])
+}
+
+test "a spare case shares a stop, but not across the road or with another street" with scenarios {
+  log = [
+    report("01-01", `"lat":45.0007,"lon":-93.26,"uncertainty":80,"street":"Main"`),
+    report("01-02", `"lat":45,"lon":-93.26,"uncertainty":5,"street":"N Main St","direction":"N"`),
+    report("01-03", `"lat":45,"lon":-93.26,"uncertainty":5,"street":"Main St","direction":"S"`),
+    report("01-04", `"lat":45,"lon":-93.26,"uncertainty":5,"street":"Oak Ave"`),
+  ]
+  expect_list("", log, [
+    `{"cases":[1,2],"lat":45,"lon":-93.26,"uncertainty":5,"street":"N Main St","direction":"N",`
+      + `"reports":2,"since":"2027-01-01T08:00:00Z","status":"open"}`,
+    `{"cases":[3],"lat":45,"lon":-93.26,"uncertainty":5,"street":"Main St","direction":"S",`
+      + `"reports":1,"since":"2027-01-03T08:00:00Z","status":"open"}`,
+    `{"cases":[4],"lat":45,"lon":-93.26,"uncertainty":5,"street":"Oak Ave","direction":null,`
+      + `"reports":1,"since":"2027-01-04T08:00:00Z","status":"open"}`,
+  ])
+}
+
+test "a chain of neighbors isn't one stop, and a case takes the nearest" with scenarios {
+  log = [
+    report("01-01", `"lat":45,"lon":-93.26,"uncertainty":0`),
+    report("01-02", `"lat":45.0002,"lon":-93.26,"uncertainty":0`),
+    report("01-03", `"lat":45.0004,"lon":-93.26,"uncertainty":0`),
+    report("01-04", `"lat":45.00031,"lon":-93.26,"uncertainty":4.5`),
+  ]
+  expect_list("--max-radius 35", log, [
+    `{"cases":[1,2],"lat":45,"lon":-93.26,"uncertainty":0,"street":null,"direction":null,`
+      + `"reports":2,"since":"2027-01-01T08:00:00Z","status":"open"}`,
+    `{"cases":[3,4],"lat":45.0004,"lon":-93.26,"uncertainty":0,"street":null,"direction":null,`
+      + `"reports":2,"since":"2027-01-03T08:00:00Z","status":"open"}`,
+  ])
+}
+
+test "a failed patch comes first, however long ago it was" with scenarios {
+  log = [
+    report("01-01", `"lat":45,"lon":-93.26`),
+    report("01-02", `"lat":45,"lon":-93.26`),
+    repair("01-03", `"lat":45.0001,"lon":-93.26,"uncertainty":1,"street":"Elm St"`),
+    report("01-04", `"lat":45,"lon":-93.26`),
+    report("03-01", `"lat":45.01,"lon":-93.26`),
+    report("03-02", `"lat":45.01,"lon":-93.26`),
+  ]
+  expect_list("", log, [
+    `{"cases":[1],"lat":45.0001,"lon":-93.26,"uncertainty":1,"street":"Elm St","direction":null,`
+      + `"reports":1,"since":"2027-01-04T08:00:00Z","status":"possible_failed_patch"}`,
+    `{"cases":[2],"lat":45.01,"lon":-93.26,"uncertainty":10,"street":null,"direction":null,`
+      + `"reports":2,"since":"2027-03-01T08:00:00Z","status":"open"}`,
+  ])
+}
+
+test "escapes are kept, the default uncertainty is rounded up, and blank lines are skipped"
+    with scenarios {
+  line =
+    report("01-01", `"lat":4.5e1,"lon":-0.0,"street":" Caf\u00e9 \"A\""`, time: `08:00:00\u005a`)
+  expect_list(
+    "--default-uncertainty 5.01",
+    ["\u{feff} \r\n", "\u{feff}", line],
+    [
+      `{"cases":[1],"lat":4.5e1,"lon":-0.0,"uncertainty":6,"street":" Caf\u00e9 \"A\"",`
+        + `"direction":null,"reports":1,"since":"2027-01-01T08:00:00\u005a","status":"open"}`,
+    ],
+  )
+}
+
+test "with no open case, nothing is written" with scenarios {
+  log: List<Text> = [report("01-01", `"lat":45,"lon":-93.26`), repair("01-02", `"case":1`)]
+  expect_list("", log[..each(0, 2)], [])
+}
+
+test "no list is written after a bad line" with scenarios {
+  input = report("01-02", `"lat":45,"lon":-93.26`) + report("01-01", `"lat":45.01,"lon":-93.26`)
+  scenarios.run(main.main, autostart: false, () => {
+    expect run_command("--work-list", input: input) == CommandResult {
+      exit_code: 1,
+      stderr: "potholes: line 2: its time is before the previous line's\n",
+    }
+  })
+}
+
+test "a list that can't be written exits with 3" with scenarios {
+  log = report("01-01", `"lat":45,"lon":-93.26`)
+  scenarios.run(main.main, autostart: false, files: [("log.jsonl", log)], () => {
+    process = start_command("--work-list log.jsonl")
+    process.close_output()
+    expect process.wait_for_exit(1m) == 3
+  })
+}
