@@ -3,6 +3,7 @@ import json { RawJson }
 import ./cases { Casebook, Stamp }
 import ./holes { Position, Reach, Sighting }
 import ./lines { Wording }
+import ./places { PlaceMap }
 
 // A case's most precise location and its first street, as they were written.
 pub data Address { location: Position, lat: RawJson, lon: RawJson, street: RawJson? = none }
@@ -20,6 +21,9 @@ pub type Backlog {
   pub readonly waiting: Map<Int, Waiting> = Map(),    // for each open case
   pub readonly addresses: Map<Int, Address> = Map(),  // for closed cases too, since they may reopen
   pub readonly reports_seen: Int = 0,
+
+  // The open cases that haven't been passed by. The others needn't be found by each later repair.
+  unvisited: PlaceMap = PlaceMap(),
 }
 
 pub fn Backlog.new(reach: Reach, patch_window: Duration) -> Backlog {
@@ -46,16 +50,36 @@ pub fn Backlog.report(edit self, sighting: Sighting, wording: Wording) {
   waiting.reports += 1
   if status == :possible_failed_patch { waiting.has_failed_patch = true }
   @reports_seen += 1
+  @unvisited.put(number, @book.cases[number].hole.location())
 }
 
 pub fn Backlog.repair_at(edit self, sighting: Sighting, wording: Wording) {
   number = @book.repair_at(sighting).number
   update_address(edit @addresses, number, sighting, wording)
   @waiting.swap_remove(number)
+  visit(edit @unvisited, number, @book)
 }
 
 pub fn Backlog.repair_of(edit self, number: Int, position: Position?) {
-  if @book.repair_of(number, position).status == :closed { @waiting.swap_remove(number) }
+  if @book.repair_of(number, position).status != :closed { return }
+  @waiting.swap_remove(number)
+  visit(edit @unvisited, number, @book)
+}
+
+pub fn Backlog.is_passed_by(self, number: Int) -> Bool {
+  @waiting.has(number) and not @unvisited.positions.has(number)
+}
+
+// A crew that repairs a case passes by its neighbors.
+fn visit(edit unvisited: PlaceMap, repaired: Int, book: Casebook) {
+  unvisited.remove(repaired)
+  hole = book.cases[repaired].hole
+  max_radius = book.reach.max_radius
+  for place in unvisited.places.near(hole.location(), max_radius) {
+    if hole.is_neighbor_of(book.cases[place.number].hole, max_radius) {
+      unvisited.remove(place.number)
+    }
+  }
 }
 
 fn update_address(

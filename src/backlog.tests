@@ -59,3 +59,22 @@ test "the addresses of forgotten cases don't pile up" {
   backlog.advance_to(day(31))
   expect backlog.addresses.keys() == [9, 10]
 }
+
+test "a repair passes by a case, even if its own was never reported or is closed already" {
+  var backlog = backlog_of([seen_at(2000, 3000)])
+  backlog.repair_at(seen_at(0), worded(2))
+  expect backlog.is_passed_by(1)
+  backlog.report(seen_at(2000, 3000), worded(3))
+  expect not backlog.is_passed_by(1)
+  backlog.repair_of(2, none)
+  backlog.report(seen_at(0), worded(5))
+  expect backlog.is_passed_by(1) and not backlog.is_passed_by(2)
+}
+
+test "a repair's own line counts in finding its case's neighbors" {
+  var backlog = backlog_of([seen_at(0, 40), seen_at(100, going: :north)])
+  (repair, is_passed_by) =
+    each((seen_at(0, 40), true), (seen_at(0, 39), false), (seen_at(0, 40, going: :south), false))
+  backlog.repair_at(repair, worded(3))
+  expect backlog.is_passed_by(2) == is_passed_by
+}

@@ -81,3 +81,23 @@ fn PlaceSet.collect_near(self, center: Position, margin: Length, edit found: Lis
     }
   }
 }
+
+// A PlaceSet with at most one place for each number, which can be moved or removed by that number.
+pub type PlaceMap {
+  pub readonly positions: Map<Int, Position> = Map(),
+  pub readonly places: PlaceSet = PlaceSet(),
+}
+
+pub fn PlaceMap.new() -> PlaceMap { PlaceMap {} }
+
+pub fn PlaceMap.put(edit self, number: Int, position: Position) {
+  if @positions.get(number) == position { return }
+  @remove(number)
+  @positions[number] = position
+  @places.add(Place { number, position })
+}
+
+pub fn PlaceMap.remove(edit self, number: Int) {
+  position = @positions.swap_remove(number) else return
+  @places.remove(Place { number, position })
+}

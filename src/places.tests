@@ -50,3 +50,12 @@ test "a place that's removed leaves nothing to slow a search" {
   for place in places { set.remove(place) }
   expect set.is_empty()
 }
+
+test "a number that's put again is only found at its new position" {
+  var map = PlaceMap()
+  for x in [0, 0, 50] { map.put(7, place_at(7, x).position) }
+  center = place_at(0, 0).position
+  expect map.places.near(center, 99) == [place_at(7, 50)]
+  for _ in 0..2 { map.remove(7) }
+  expect map.places.is_empty() and map.positions.is_empty()
+}

@@ -4,7 +4,7 @@ import ./backlog { Backlog }
 import ./stops { Stop }
 
 // These are in the list's order.
-type Status = possible_failed_patch | open
+type Status = possible_failed_patch | open | maybe_repaired
 
 // One line of the list.
 data Row {
@@ -53,6 +53,7 @@ fn describe(stop: Stop, backlog: Backlog) -> Listing {
 }
 
 fn status_of(stop: Stop, backlog: Backlog) -> Status {
+  if stop.all(number => backlog.is_passed_by(number)) { return :maybe_repaired }
   if stop.any(number => backlog.waiting[number].has_failed_patch) { return :possible_failed_patch }
   :open
 }

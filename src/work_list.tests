@@ -88,6 +88,52 @@ test "a failed patch comes first, however long ago it was" with scenarios {
   ])
 }
 
+test "a case that a repair passed by may be repaired, even once that's forgotten" with scenarios {
+  log = [
+    report("01-01", `"lat":45.0007,"lon":-93.26,"uncertainty":80`),
+    report("01-02", `"lat":45,"lon":-93.26,"uncertainty":5`),
+    repair("01-03", `"case":2`),
+    report("03-01", `"lat":45.01,"lon":-93.26`),
+  ]
+  expect_list("", log, [
+    `{"cases":[3],"lat":45.01,"lon":-93.26,"uncertainty":10,"street":null,"direction":null,`
+      + `"reports":1,"since":"2027-03-01T08:00:00Z","status":"open"}`,
+    `{"cases":[1],"lat":45.0007,"lon":-93.26,"uncertainty":80,"street":null,"direction":null,`
+      + `"reports":1,"since":"2027-01-01T08:00:00Z","status":"maybe_repaired"}`,
+  ])
+}
+
+test "a stop is open unless every one of its cases was passed by" with scenarios {
+  log = [
+    report("01-01", `"lat":45.0007,"lon":-93.26,"uncertainty":80`),
+    report("01-02", `"lat":45,"lon":-93.26,"uncertainty":5`),
+    report("01-02", `"lat":44.9997,"lon":-93.26,"uncertainty":5,"direction":"S"`),
+    repair("01-03", `"lat":45,"lon":-93.26,"uncertainty":3,"direction":"N"`),
+    report("03-01", `"lat":45.01,"lon":-93.26`),
+  ]
+  expect_list("", log, [
+    `{"cases":[1,3],"lat":44.9997,"lon":-93.26,"uncertainty":5,"street":null,"direction":"S",`
+      + `"reports":2,"since":"2027-01-01T08:00:00Z","status":"open"}`,
+    `{"cases":[4],"lat":45.01,"lon":-93.26,"uncertainty":10,"street":null,"direction":null,`
+      + `"reports":1,"since":"2027-03-01T08:00:00Z","status":"open"}`,
+  ])
+}
+
+test "a case is only passed by until its next report, and only by a closed repair" with scenarios {
+  log = [
+    report("01-01", `"lat":45.0007,"lon":-93.26,"uncertainty":80`),
+    report("01-02", `"lat":45,"lon":-93.26,"uncertainty":5`),
+    repair("01-03", `"case":2`),
+    report("01-04", `"lat":45.0007,"lon":-93.26,"uncertainty":80`),
+    repair("01-05", `"lat":45.01,"lon":-93.26,"case":2`),
+    repair("03-01", `"case":2`),
+  ]
+  expect_list("", log, [
+    `{"cases":[1],"lat":45.0007,"lon":-93.26,"uncertainty":80,"street":null,"direction":null,`
+      + `"reports":2,"since":"2027-01-01T08:00:00Z","status":"open"}`,
+  ])
+}
+
 test "escapes are kept, the default uncertainty is rounded up, and blank lines are skipped"
     with scenarios {
   line =
