@@ -1,11 +1,14 @@
-// Compares the casebook with a slow model that's written from README.md. The model keeps every line
-// for good, and works each answer out from all of them.
+// Compares the casebook and the work list with a slow model that's written from README.md. The
+// model keeps every line for good, and works each answer out from all of them.
 import random
+import ./backlog { Backlog }
 import ./cases { Casebook, Stamp, Status }
 import ./geo { Point }
 import ./holes { Position, Reach, Sighting }
+import ./samples { worded }
 import ./sides { Direction, Side }
 import ./streets { Street }
+import ./work_list
 
 const patch_days = 3
 
@@ -191,5 +194,122 @@ test "the casebook agrees with the model" (seed: u16) {
       }
       else => expect book.report(sighting) == model.report(line)
     }
+  }
+}
+
+// A line of the log, and the numbers of its case's neighbors just after it was stamped. A repair by
+// number has no Line.
+data Logged { line: Line?, stamp: Stamp, neighbors: List<Int> }
+
+fn Model.best(self, number: Int) -> Line { @histories[number - 1].most_precise() }
+
+fn Model.numbers(self) -> List<Int> { List.filled_by(@histories.size, index => index + 1) }
+
+fn Model.are_neighbors(self, a: Int, b: Int) -> Bool {
+  limit = @best(a).uncertainty + @best(b).uncertainty + @reach.max_radius
+  (ours, theirs) = (@histories[a - 1].sightings, @histories[b - 1].sightings)
+  squared_gap(@best(a), @best(b)) <= square(limit)
+    and not ours.any(one => theirs.any(other => contradict(one, other)))
+}
+
+fn Model.stops(self) -> List<List<Int>> {
+  open = @numbers().filter(number => @histories[number - 1].is_open)
+  var stops = List<List<Int>>()
+  for number in open.sorted_by(number => @best(number).uncertainty) {
+    var choices = List<(Int, Int)>()
+    for index, stop in stops {
+      if not stop.all(other => @are_neighbors(number, other)) { continue }
+      choices.push((squared_gap(@best(number), @best(stop[0])), index))
+    }
+
+    if choices.is_empty() {
+      stops.push([number])
+    } else {
+      stops[choices.sorted()[0].1].push(number)
+    }
+  }
+
+  stops
+}
+
+// The line numbers, from 0, that were stamped with this case's number.
+fn lines_of(number: Int, log: [Logged]) -> List<Int> {
+  List.filled_by(log.size, at => at).filter(at => log[at].stamp.number == number)
+}
+
+fn waiting_reports(number: Int, log: [Logged]) -> List<Int> {
+  stamped = lines_of(number, log)
+  last_closed = stamped.last_where(at => log[at].stamp.status == :closed) else -1
+  stamped.filter(at => at > last_closed and log[at].line is not none)
+}
+
+fn was_passed_by(number: Int, log: [Logged]) -> Bool {
+  last_report = waiting_reports(number, log).last() else panic("the case is open")
+  log[last_report..].any(later => later.stamp.status == :closed and later.neighbors.has(number))
+}
+
+// Returns the stop's line, after the keys that put it in order. A field that's copied is the number
+// of the line that it came from.
+fn Model.row_for(self, stop: [Int], log: [Logged]) -> (Int, Int, Int, Text) {
+  best = @best(stop[0])
+  located_by = lines_of(stop[0], log).filter(at => log[at].line == best)[0]
+  var street = "null", direction = "null"
+  for at in stop.flat_map(number => lines_of(number, log)).reversed() {
+    line = log[at].line else continue
+    if line.street is not none { street = "{at}" }
+    side = line.side else continue
+    direction = "\"{["N", "NE", "E", "SE", "S", "SW", "W", "NW"][Int(side.direction)]}\""
+  }
+
+  waiting = stop.flat_map(number => waiting_reports(number, log)).sorted()
+  (rank, status) = if stop.all(number => was_passed_by(number, log)) {
+    (3, "maybe_repaired")
+  } else if waiting.any(at => log[at].stamp.status == :possible_failed_patch) {
+    (1, "possible_failed_patch")
+  } else {
+    (2, "open")
+  }
+
+  text = "\{\"cases\":[{stop.sorted().map(number => "{number}").join(",")}],"
+    + "\"lat\":{located_by},\"lon\":{located_by},\"uncertainty\":{(best.uncertainty + 99) / 100},"
+    + "\"street\":{street},\"direction\":{direction},"
+    + "\"reports\":{waiting.size},\"since\":{waiting[0]},\"status\":\"{status}\"}\n"
+  (rank, -waiting.size, waiting[0], text)
+}
+
+fn Model.work_list(self, log: [Logged]) -> Text {
+  @stops().map(stop => @row_for(stop, log)).sorted().map(row => row.3).join("")
+}
+
+test "the work list agrees with the model" (seed: u16) {
+  var rng = random.new(seed)
+  reach = Reach { max_radius: rng.below(9), tolerance: rng.below(3) }
+  spread = rng.below(20)
+  usual_base = rng.below(base_spellings.size)
+  var backlog = Backlog(reach, 24h * patch_days), model = Model { reach }, log = List<Logged>()
+  for at in 0..90 {
+    if rng.below(8) == 0 { model.today += rng.below(4) }
+    backlog.advance_to(Moment.epoch() + 24h * model.today)
+    var line = any_line(edit rng, spread, usual_base)
+    if rng.below(12) == 0 { line.uncertainty = 50 * rng.below(5) }
+    sighting = as_read(edit rng, line)
+    is_repair = rng.below(3) == 0
+    is_by_number = is_repair and at > 0 and rng.below(2) == 0
+    stamp = if is_by_number {
+      index = rng.below(model.histories.size)
+      backlog.repair_of(index + 1, Position { point: line.point, uncertainty: line.uncertainty })
+      model.repair(index, worked_at: line)
+    } else if is_repair {
+      backlog.repair_at(sighting, worded(at))
+      index = model.file(line)
+      model.repair(index)
+    } else {
+      backlog.report(sighting, worded(at))
+      model.report(line)
+    }
+
+    neighbors = model.numbers().filter(other => model.are_neighbors(stamp.number, other))
+    log.push(Logged { line: if is_by_number { none } else { line }, stamp, neighbors })
+    if at % 15 == 14 { expect work_list.text(backlog) == model.work_list(log) }
   }
 }
