@@ -3,6 +3,7 @@
 import ./boxes { Bounds, Cube, Width, cube_at, widest_cube }
 import ./geo { Length }
 import ./holes { Position }
+import ./rules { are_within }
 
 const places_per_node = 8
 
@@ -13,12 +14,23 @@ pub data Place { number: Int, position: Position }
 pub type PlaceSet { own: List<Place> = [], branches: List<Branch> = [] }
 
 type Branch { cube: Cube, bounds: Bounds, max_uncertainty: Length, places: PlaceSet }
+  claim every place: Place {
+    if @places.has(place) {
+      @bounds.holds(place.position.point) and place.position.uncertainty <= @max_uncertainty
+    }
+  }
+
+pub spec fn PlaceSet.has(self, place: Place) -> Bool {
+  @own.has(place) or any branch in @branches { branch.places.has(place) }
+}
 
 pub fn PlaceSet.new() -> PlaceSet { PlaceSet {} }
 
 pub fn PlaceSet.add(edit self, place: Place) { @add_by_cubes(place, widest_cube) }
 
 fn PlaceSet.add_by_cubes(edit self, place: Place, width: Width) {
+  claim every other: Place { @has(other) == ((old self).has(other) or other == place) }
+
   // Any number of places may share a point, and no cube can part those.
   if @own.size < places_per_node or width == 1 { return @own.push(place) }
 
@@ -40,12 +52,18 @@ fn PlaceSet.add_by_cubes(edit self, place: Place, width: Width) {
 }
 
 pub fn PlaceSet.remove(edit self, place: Place) {
+  claim every other: Place { @has(other) == ((old self).has(other) and other != place) }
+
   @own.retain(other => other != place)
   for edit branch in @branches { branch.remove(place) }
   @branches.retain(branch => not branch.places.is_empty())
 }
 
 fn Branch.remove(edit self, place: Place) {
+  claim every other: Place {
+    @places.has(other) == ((old @places).has(other) and other != place)
+  }
+
   if not @bounds.is_within(0, place.position.point) { return }
   @places.remove(place)
   @max_uncertainty = @places.max_uncertainty()
@@ -54,6 +72,10 @@ fn Branch.remove(edit self, place: Place) {
 fn PlaceSet.is_empty(self) -> Bool { @own.is_empty() and @branches.is_empty() }
 
 fn PlaceSet.max_uncertainty(self) -> Length {
+  claim every place: Place {
+    if @has(place) { place.position.uncertainty <= result }
+  }
+
   var greatest: Length = 0
   for place in @own { greatest = max(greatest, place.position.uncertainty) }
   for branch in @branches { greatest = max(greatest, branch.max_uncertainty) }
@@ -63,12 +85,20 @@ fn PlaceSet.max_uncertainty(self) -> Length {
 // Returns the places that are no farther from the center than the two uncertainties plus the
 // margin.
 pub fn PlaceSet.near(self, center: Position, margin: Length) -> List<Place> {
+  claim every place: Place {
+    result.has(place) == (@has(place) and is_near(place, center, margin))
+  }
+
   var found = List<Place>()
   @collect_near(center, margin, edit found)
   found
 }
 
 fn PlaceSet.collect_near(self, center: Position, margin: Length, edit found: List<Place>) {
+  claim every place: Place {
+    found.has(place) == ((old found).has(place) or (@has(place) and is_near(place, center, margin)))
+  }
+
   radius = center.uncertainty + margin
   for place in @own {
     Position { point, uncertainty } = place.position
@@ -82,11 +112,19 @@ fn PlaceSet.collect_near(self, center: Position, margin: Length, edit found: Lis
   }
 }
 
+spec fn is_near(place: Place, center: Position, margin: Int) -> Bool {
+  Position { point, uncertainty } = place.position
+  are_within(center.uncertainty + uncertainty + margin, center.point, point)
+}
+
 // A PlaceSet with at most one place for each number, which can be moved or removed by that number.
 pub type PlaceMap {
   pub readonly positions: Map<Int, Position> = Map(),
   pub readonly places: PlaceSet = PlaceSet(),
 }
+  claim every place: Place {
+    @places.has(place) == (@positions.get(place.number) == place.position)
+  }
 
 pub fn PlaceMap.new() -> PlaceMap { PlaceMap {} }
 

@@ -1,7 +1,7 @@
 #!/bin/sh
 # Runs a log of a million lines through the built program, and checks its whole work list. Each of
 # 50,000 holes is repaired six times and left open, among 50 reports that are uncertain by 40 km. This
-# takes about 5 seconds, but far longer if those reports widen every search.
+# takes about 3 seconds, but far longer if those reports widen every search.
 set -eu
 
 awk -v holes=50000 -v vague=50 '
