@@ -1,9 +1,10 @@
 // A casebook, with what a work list needs to know of its cases and stamping doesn't.
 import json { RawJson }
-import ./cases { Casebook, Stamp }
+import ./cases { Casebook, Stamp, is_open }
 import ./holes { Position, Reach, Sighting }
 import ./lines { Wording }
 import ./places { PlaceMap }
+import ./rules { are_neighbors }
 
 // A case's most precise location and its first street, as they were written.
 pub data Address { location: Position, lat: RawJson, lon: RawJson, street: RawJson? = none }
@@ -25,21 +26,40 @@ pub type Backlog {
   // The open cases that haven't been passed by. The others needn't be found by each later repair.
   unvisited: PlaceMap = PlaceMap(),
 }
+  claim every number: Int { @waiting.has(number) == is_open(@book.cases, number) }
+  claim every number, case in @book.cases {
+    @addresses.get(number) is some(address) and address.location == case.hole.location()
+  }
+  claim every number, _ in @addresses { number <= @book.history.size }
+  claim every number, position in @unvisited.positions {
+    @waiting.has(number) and is_located_at(position, number, @book)
+  }
 
 pub fn Backlog.new(reach: Reach, patch_window: Duration) -> Backlog {
   Backlog { book: Casebook(reach, patch_window) }
 }
 
 pub fn Backlog.advance_to(edit self, time: Moment) {
-  @book.advance_to(time)
+  claim identical(@waiting, old @waiting) and identical(@unvisited, old @unvisited)
 
-  // This visits every address, so it waits until most of them are of forgotten cases.
-  if @addresses.size > 2 * @book.cases.size {
-    @addresses.retain((number, _) => @book.cases.has(number))
+  @book.advance_to(time)
+  drop_forgotten(edit @addresses, @book)
+}
+
+// This visits every address, so it waits until most of them are of forgotten cases.
+fn drop_forgotten(edit addresses: Map<Int, Address>, book: Casebook) {
+  claim every number, _ in book.cases {
+    identical(addresses.get(number), (old addresses).get(number))
+  }
+
+  if addresses.size > 2 * book.cases.size {
+    addresses.retain((number, _) => book.cases.has(number))
   }
 }
 
 pub fn Backlog.report(edit self, sighting: Sighting, wording: Wording) {
+  claim any Casebook.report(_, _) returned stamp { follows_report(old self, self, stamp) }
+
   Stamp { number, status } = @book.report(sighting)
   update_address(edit @addresses, number, sighting, wording)
   edit waiting = @waiting.get_or_insert_by(number, () => Waiting {
@@ -54,6 +74,8 @@ pub fn Backlog.report(edit self, sighting: Sighting, wording: Wording) {
 }
 
 pub fn Backlog.repair_at(edit self, sighting: Sighting, wording: Wording) {
+  claim any Casebook.repair_at(_, _) returned stamp { follows_repair(old self, self, stamp) }
+
   number = @book.repair_at(sighting).number
   update_address(edit @addresses, number, sighting, wording)
   @waiting.swap_remove(number)
@@ -61,6 +83,10 @@ pub fn Backlog.repair_at(edit self, sighting: Sighting, wording: Wording) {
 }
 
 pub fn Backlog.repair_of(edit self, number: Int, position: Position?) {
+  claim if succeeds {
+    any Casebook.repair_of(_, _, _) returned stamp { follows_repair(old self, self, stamp) }
+  }
+
   if @book.repair_of(number, position).status != :closed { return }
   @waiting.swap_remove(number)
   visit(edit @unvisited, number, @book)
@@ -72,13 +98,46 @@ pub fn Backlog.is_passed_by(self, number: Int) -> Bool {
 
 // A crew that repairs a case passes by its neighbors.
 fn visit(edit unvisited: PlaceMap, repaired: Int, book: Casebook) {
+  proved require book.cases.has(repaired)
+  proved require every number, position in unvisited.positions {
+    number == repaired or is_located_at(position, number, book)
+  }
+
+  claim every number: Int {
+    unvisited.positions.get(number)
+      == if number == repaired or is_neighbor(repaired, number, book) {
+        none
+      } else {
+        (old unvisited).positions.get(number)
+      }
+  }
+
   unvisited.remove(repaired)
   hole = book.cases[repaired].hole
   max_radius = book.reach.max_radius
-  for place in unvisited.places.near(hole.location(), max_radius) {
-    if hole.is_neighbor_of(book.cases[place.number].hole, max_radius) {
-      unvisited.remove(place.number)
+  neighbors = unvisited.places.near(hole.location(), max_radius)
+    .map(place => place.number)
+    .filter(number => hole.is_neighbor_of(book.cases[number].hole, max_radius))
+  prove every number, position in unvisited.positions {
+    unvisited.places.has(places.Place { number, position })
+  }
+
+  prove every number: Int {
+    neighbors.has(number)
+      == (unvisited.positions.has(number) and is_neighbor(repaired, number, book))
+  }
+
+  for at, number in neighbors {
+    invariant every other: Int {
+      unvisited.positions.get(other)
+        == if other == repaired or neighbors[..at].has(other) {
+          none
+        } else {
+          (old unvisited).positions.get(other)
+        }
     }
+
+    unvisited.remove(number)
   }
 }
 
@@ -88,6 +147,13 @@ fn update_address(
   sighting: Sighting,
   wording: Wording,
 ) {
+  claim every other: Int {
+    other == number or identical(addresses.get(other), (old addresses).get(other))
+  }
+
+  claim addresses.get(number) is some(updated)
+    and updated.location == holes.more_precise((old addresses).get(number)?.location, sighting)
+
   location = Position { point: sighting.point, uncertainty: sighting.uncertainty }
   edit address = addresses.get_or_insert_by(number, () => Address {
     location,
@@ -100,4 +166,50 @@ fn update_address(
   }
 
   if address.street is none and sighting.street is not none { address.street = wording.street }
+}
+
+// The rest are terms for the claims above.
+
+spec fn is_located_at(position: Position, number: Int, book: Casebook) -> Bool {
+  book.cases.get(number) is some(case) and case.hole.location() == position
+}
+
+spec fn is_neighbor(one: Int, other: Int, book: Casebook) -> Bool {
+  book.cases.get(one) is some(a)
+    and book.cases.get(other) is some(b)
+    and are_neighbors(a.hole.sightings, b.hole.sightings, book.reach.max_radius)
+}
+
+pub spec fn Backlog.waiting_reports(self, number: Int) -> Int {
+  @waiting.get(number)?.reports else 0
+}
+
+pub spec fn Backlog.has_failed_patch(self, number: Int) -> Bool {
+  @waiting.get(number) is some(waiting) and waiting.has_failed_patch
+}
+
+// The report is waiting under its stamp's number, and no other case has changed.
+pub spec fn follows_report(before: Backlog, after: Backlog, stamp: Stamp) -> Bool {
+  after.waiting_reports(stamp.number) == before.waiting_reports(stamp.number) + 1
+    and after.has_failed_patch(stamp.number)
+      == (before.has_failed_patch(stamp.number) or stamp.status == :possible_failed_patch)
+    and every number: Int {
+      (number == stamp.number or identical(after.waiting.get(number), before.waiting.get(number)))
+        and after.is_passed_by(number) == (number != stamp.number and before.is_passed_by(number))
+    }
+}
+
+// Only a repair that's `closed` ends its case's wait, and passes by the open neighbors.
+pub spec fn follows_repair(before: Backlog, after: Backlog, stamp: Stamp) -> Bool {
+  is_closed = stamp.status == :closed
+  every number: Int {
+    if is_closed and number == stamp.number {
+      not after.waiting.has(number)
+    } else {
+      is_passed_now =
+        is_closed and after.waiting.has(number) and is_neighbor(stamp.number, number, after.book)
+      identical(after.waiting.get(number), before.waiting.get(number))
+        and after.is_passed_by(number) == (before.is_passed_by(number) or is_passed_now)
+    }
+  }
 }

@@ -69,6 +69,7 @@ pub fn Casebook.new(reach: Reach, patch_window: Duration) -> Casebook {
 
 pub fn Casebook.advance_to(edit self, time: Moment) {
   claim fails == (time < old @now)
+  claim if fails { identical(self, old self) }
   claim @history == old @history
   claim every number, _ in @cases { (old @cases).has(number) }
 
@@ -108,6 +109,7 @@ fn Casebook.forget_if_stale(edit self, number: Int) {
 
 pub fn Casebook.report(edit self, sighting: Sighting) -> Stamp {
   claim was_filed(old self, self, result.number, sighting)
+  claim keeps_best_location(old self, self, result.number, sighting)
   claim (old self).is_right_case(result.number, sighting)
 
   // A report gets a new number only if it fits no case that's remembered.
@@ -138,6 +140,7 @@ pub fn Casebook.report(edit self, sighting: Sighting) -> Stamp {
 // that nobody reported gets a case too, since its patch may fail.
 pub fn Casebook.repair_at(edit self, sighting: Sighting) -> Stamp {
   claim was_filed(old self, self, result.number, sighting)
+  claim keeps_best_location(old self, self, result.number, sighting)
   claim (old self).is_right_case(result.number, sighting)
   claim result.status == :closed
   claim @has_just_closed(result.number) and changes_only(result.number, old self, self)
@@ -215,6 +218,10 @@ fn Casebook.start_case(edit self, sighting: Sighting) -> Int {
 
 // The rest are terms for the claims above.
 
+pub spec fn is_open(cases: Map<Int, Case>, number: Int) -> Bool {
+  cases.get(number) is some(case) and case.is_open
+}
+
 spec fn is_in_order(repairs: [Repair], now: Moment) -> Bool {
   every j in 0..repairs.size {
     repairs[j].time <= now and every i in 0..j { repairs[i].time <= repairs[j].time }
@@ -276,4 +283,15 @@ pub spec fn was_filed(before: Casebook, after: Casebook, number: Int, sighting: 
   } else {
     number == before.history.size + 1 and after.history == before.history + [[sighting]]
   }
+}
+
+spec fn keeps_best_location(
+  before: Casebook,
+  after: Casebook,
+  number: Int,
+  seen: Sighting,
+) -> Bool {
+  earlier = before.cases.get(number).map(case => case.hole.location())
+  after.cases.get(number) is some(case)
+    and case.hole.location() == holes.more_precise(earlier, seen)
 }

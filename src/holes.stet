@@ -122,3 +122,8 @@ pub fn Hole.add(edit self, sighting: Sighting) {
   if sighting.street is some(name) { @names.push_unique(name) }
   if sighting.side is some(side) { @sides.push_unique(side) }
 }
+
+pub spec fn more_precise(earlier: Position?, next: Sighting) -> Position {
+  if earlier is some(location) and location.uncertainty <= next.uncertainty { return location }
+  Position { point: next.point, uncertainty: next.uncertainty }
+}

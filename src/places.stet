@@ -129,6 +129,10 @@ pub type PlaceMap {
 pub fn PlaceMap.new() -> PlaceMap { PlaceMap {} }
 
 pub fn PlaceMap.put(edit self, number: Int, position: Position) {
+  claim every other: Int {
+    @positions.get(other) == if other == number { position } else { (old @positions).get(other) }
+  }
+
   if @positions.get(number) == position { return }
   @remove(number)
   @positions[number] = position
@@ -136,6 +140,10 @@ pub fn PlaceMap.put(edit self, number: Int, position: Position) {
 }
 
 pub fn PlaceMap.remove(edit self, number: Int) {
+  claim every other: Int {
+    @positions.get(other) == if other == number { none } else { (old @positions).get(other) }
+  }
+
   position = @positions.swap_remove(number) else return
   @places.remove(Place { number, position })
 }
