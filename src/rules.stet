@@ -88,3 +88,7 @@ pub spec fn are_neighbors(ours: [Sighting], theirs: [Sighting], max_radius: Int)
       }
     }
 }
+
+pub proof fn neighbors_are_mutual(ours: [Sighting], theirs: [Sighting], max_radius: Int) {
+  claim if are_neighbors(ours, theirs, max_radius) { are_neighbors(theirs, ours, max_radius) }
+}
