@@ -1,6 +1,8 @@
 // What the work list says of each stop, and their order.
 import json { Json, RawJson }
 import ./backlog { Backlog }
+import ./cases { is_open }
+import ./rules { are_on_opposite_sides }
 import ./stops { Stop }
 
 // These are in the list's order.
@@ -14,7 +16,7 @@ data Row {
   uncertainty: Int,  // in meters
   street: RawJson?,
   direction: Text?,
-  reports: Int,
+  reports: Size,
   since: RawJson,
   status: Status,
 }
@@ -28,32 +30,91 @@ pub fn text(backlog: Backlog) -> Text {
 }
 
 fn listings(backlog: Backlog) -> List<Listing> {
-  stops.plan(backlog.book.cases, backlog.book.reach.max_radius)
-    .map(stop => describe(stop, backlog))
-    .sorted_by(listing => (Int(listing.row.status), -listing.row.reports, listing.first_report))
+  // Every open case is in exactly one stop, and no other case is listed.
+  claim every number: Int {
+    result.sum(listing => listing.row.cases.count_of(number))
+      == if is_open(backlog.book.cases, number) { 1 } else { 0 }
+  }
+
+  claim every listing in result { is_on_one_side(listing.row.cases, backlog) }
+  claim every listing in result { sums_up_its_cases(listing.row, backlog) }
+
+  planned = stops.plan(backlog.book.cases, backlog.book.reach.max_radius)
+  prove every stop in planned { is_on_one_side(stop, backlog) }
+  described = planned.map(stop => describe(stop, backlog))
+  prove every number: Int {
+    described.sum(listing => listing.row.cases.count_of(number))
+      == stops.times_listed(number, planned)
+  }
+
+  prove every listing in described { is_on_one_side(listing.row.cases, backlog) }
+  prove every listing in described { sums_up_its_cases(listing.row, backlog) }
+  described.sorted_by(
+    listing => (Int(listing.row.status), -listing.row.reports, listing.first_report)
+  )
 }
 
 fn describe(stop: Stop, backlog: Backlog) -> Listing {
+  proved require every number in stop { is_open(backlog.book.cases, number) }
+  claim every number: Int { result.row.cases.count_of(number) == stop.count_of(number) }
+  claim every number in result.row.cases { stop.has(number) }
+  claim sums_up_its_cases(result.row, backlog)
+
+  prove every number in stop {
+    backlog.addresses.has(number) and backlog.waiting.has(number)
+  }
+
+  numbers = stop.sorted()
   address = backlog.addresses[stop[0]]
   longest_waiting = stop.sorted_by(number => backlog.waiting[number].first_report)[0]
   sides = stop.flat_map(number => backlog.book.cases[number].hole.sides)
+  reports = numbers.sum(number => i128(backlog.waiting[number].reports))
   row = Row {
-    cases: stop.sorted(),
+    cases: numbers,
     lat: address.lat,
     lon: address.lon,
     uncertainty: address.location.uncertainty.ceil_div(100),
     street: stop.filter_map(number => backlog.addresses[number].street).first(),
     direction: sides.first().map(side => side.direction.short_name.upper_ascii()),
-    reports: stop.sum(number => backlog.waiting[number].reports),
+    reports: Size.of(reports) else panic("no log has that many reports"),
     since: backlog.waiting[longest_waiting].since,
-    status: status_of(stop, backlog),
+    status: status_of(numbers, backlog),
   }
 
   Listing { row, first_report: backlog.waiting[longest_waiting].first_report }
 }
 
-fn status_of(stop: Stop, backlog: Backlog) -> Status {
-  if stop.all(number => backlog.is_passed_by(number)) { return :maybe_repaired }
-  if stop.any(number => backlog.waiting[number].has_failed_patch) { return :possible_failed_patch }
+fn status_of(numbers: [Int], backlog: Backlog) -> Status {
+  proved require every number in numbers { backlog.waiting.has(number) }
+
+  if numbers.all(number => backlog.is_passed_by(number)) { return :maybe_repaired }
+  if numbers.any(number => backlog.waiting[number].has_failed_patch) {
+    return :possible_failed_patch
+  }
+
   :open
+}
+
+// The rest are terms for the claims above.
+
+// No two of the lines that were stamped with these numbers are across the road from each other.
+spec fn is_on_one_side(numbers: [Int], backlog: Backlog) -> Bool {
+  history = backlog.book.history
+  (every number in numbers { 1 <= number <= history.size }) and every one in numbers {
+    every other in numbers {
+      every a in history[one - 1] {
+        every b in history[other - 1] { not are_on_opposite_sides(a, b) }
+      }
+    }
+  }
+}
+
+spec fn sums_up_its_cases(row: Row, backlog: Backlog) -> Bool {
+  is_passed_by = every number in row.cases { backlog.is_passed_by(number) }
+  has_failed_patch = any number in row.cases { backlog.has_failed_patch(number) }
+  row.reports == row.cases.sum(number => backlog.waiting_reports(number)) and match row.status {
+    :maybe_repaired => is_passed_by
+    :possible_failed_patch => not is_passed_by and has_failed_patch
+    :open => not is_passed_by and not has_failed_patch
+  }
 }
