@@ -145,3 +145,29 @@ test "a repair only closes a hole that's near it, or else changes nothing" (seed
     expect stamps_for(kept) == stamps.filter(stamp => stamp.1 != "too_far")
   })
 }
+
+test "the work list has just the cases and reports that the stamps leave open" (seed: u16)
+    with scenarios {
+  log = any_log(seed)
+  scenarios.run(main.main, autostart: false, () => {
+    var waiting = Map<Int, Int>(), directions = Set<(Int, Text)>()
+    for index, (number, status) in stamps_for(log) {
+      if log[index].contains("report") { waiting.increment(number) }
+      if status == "closed" { waiting.swap_remove(number) }
+      if Written.read(log[index]) is some(written) { directions.add((number, written.direction)) }
+    }
+
+    run = run_command("--work-list {options}", input: log.join("\n"))
+    expect run.exit_code == 0 and run.stderr == ""
+    var listed = List<Int>()
+    for line in run.stdout.lines() {
+      stop = json.parse(line)
+      numbers = stop.at("cases").decode<List<Int>>()
+      listed.extend(numbers)
+      expect stop.at("reports").int() == numbers.sum(number => waiting[number])
+      expect not ["N", "S"].all(way => numbers.any(number => directions.has((number, way))))
+    }
+
+    expect listed.sorted() == waiting.keys().sorted()
+  })
+}

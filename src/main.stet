@@ -169,6 +169,12 @@ fn stamp_input(options: Options) -> u8 {
 
 // Returns the exit code.
 fn list_work(options: Options) -> u8 {
+  // A list of part of the log would send crews to repaired holes, and leave out new ones.
+  claim never uses Stdout except [io.write_stdout]
+  claim before io.write_stdout(_) { record_line never failed }
+  claim if record_line failed _ { result != 0 }
+  claim if io.write_stdout failed _ { result == 3 }
+
   default_uncertainty = geo.length(options.default_uncertainty)
   var backlog = Backlog(options.reach(), options.patch_window())
   exit_code = exit_code_of((edit line_number) => {
@@ -179,6 +185,7 @@ fn list_work(options: Options) -> u8 {
   })
 
   if exit_code != 0 { return exit_code }
+  prove record_line never failed
 
   io.write_stdout(work_list.text(backlog)) catch _ {
     return io.report(3, "potholes: the work list is incomplete")
