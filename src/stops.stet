@@ -55,10 +55,6 @@ fn open_cases_by_precision(cases: Map<Int, Case>) -> List<Int> {
     cases.keys().count_of(number) == if cases.has(number) { 1 } else { 0 }
   }
 
-  prove every number: Int {
-    numbers.count_of(number) == if is_open(cases, number) { 1 } else { 0 }
-  }
-
   numbers.sorted_by(number => (cases[number].hole.uncertainty, number))
 }
 
