@@ -2,7 +2,8 @@
 
 A filter that stamps pothole reports with a shared case number when they describe the same hole. It
 reads reports and repair notices in time order, one JSON object to a line, and writes each line back
-as it arrives, with `case` and `case_status` added.
+as it arrives, with `case` and `case_status` added. With `--work-list`, it instead lists
+[the stops that crews should make](#the-work-list).
 
 Build it with `stet release -o out/potholes`, and then give it a file or standard input:
 
@@ -94,6 +95,56 @@ differ in one or both of these ways:
 Other spellings don't agree, and give one hole two cases. Examples are "5 St" and "5th St",
 "Twenty-First" and "21st", "Fort's" and "Forts", and any misspelling.
 
+## The work list
+A vague report often starts a spare case, so there are more open cases than holes. `--work-list` reads
+the log with the same options, and stamps nothing. At the end it writes a line for each stop, which
+gathers the open cases that could be one hole.
+
+```sh
+out/potholes --work-list <<'END'
+{"type":"report","time":"2027-01-04T08:00:00Z","lat":45.0008,"lon":-93.26,"uncertainty":80}
+{"type":"report","time":"2027-01-04T09:00:00Z","lat":45.0001,"lon":-93.26,"uncertainty":5,"street":"Main St","direction":"NB"}
+{"type":"report","time":"2027-01-05T08:00:00Z","lat":45.0107,"lon":-93.26,"uncertainty":80}
+{"type":"repair","time":"2027-01-06T14:00:00Z","lat":45.01,"lon":-93.26,"direction":"S"}
+END
+```
+```
+{"cases":[1,2],"lat":45.0001,"lon":-93.26,"uncertainty":5,"street":"Main St","direction":"N","reports":2,"since":"2027-01-04T08:00:00Z","status":"open"}
+{"cases":[3],"lat":45.0107,"lon":-93.26,"uncertainty":80,"street":null,"direction":null,"reports":1,"since":"2027-01-05T08:00:00Z","status":"maybe_repaired"}
+```
+
+**A `maybe_repaired` stop is a guess, and stays listed until its cases are closed.** Once someone has
+seen that the hole is gone, add a repair by number to the log for each of them.
+
+Two cases are *neighbors* if their most precise locations are no farther apart than their two
+uncertainties plus the maximum radius, and no line of one is across the road from, or names another
+street than, any line of the other. A repair by number isn't one of a case's lines.
+
+The open cases are taken from the most precise to the least, and the lower number first in a tie. Each
+joins the nearest stop where it's a neighbor of every case, or the one started first in a tie. If
+there's none, it starts a stop, at its own most precise location.
+
+| Field | Meaning |
+|-|-|
+| `cases` | The stop's case numbers, in rising order |
+| `lat`, `lon`, `uncertainty` | From the line that gave the stop's location. The uncertainty is rounded up to whole meters |
+| `street`, `direction` | Each from the first line that has one, taking the cases in the order that they entered the stop, or else null |
+| `reports` | How many reports are waiting, which are those since their case was last closed |
+| `since` | The time of the first of those in the log |
+| `status` | `maybe_repaired` if every case has been passed by, or else `possible_failed_patch` if any waiting report was stamped so, or else `open` |
+
+`lat`, `lon`, `street` and `since` are copied as they were written. A case is *passed by* if, just
+after a repair is stamped `closed`, it's a neighbor of that repair's case. That lasts until the passed
+case's next report.
+
+Failed patches come first, then `open`, then `maybe_repaired`. Within each, more reports come first,
+and then the stop whose first waiting report is earlier in the log.
+
+With no open case, nothing is written. A bad line or unreadable input fails as above, with no list,
+and the exit code is 3 if the list can't be written. A million lines that leave 50,000 stops take 3 to
+8 seconds, even with a few hundred reports that are uncertain by kilometers. Each of those is compared
+with every case and later repair within its reach, so ten thousand of them can take a minute.
+
 ## What's proved, and what's tested
 These are proved for any sequence of lines, once each has been read into a time, a point, a street
 and a side of the road. A repair that names its case doesn't count as one of that case's lines.
@@ -111,12 +162,21 @@ and a side of the road. A repair that names its case doesn't count as one of tha
 - A repair that's `too_far` changes no case, and doesn't restart a recent period.
 - A case is forgotten exactly when it's closed and its repair is no longer recent.
 
-These are proved of each line that's taken from the input:
+These are proved of each line that's taken from the input to be stamped:
 - It's printed once, unless it's blank or refused. It's only refused if it can't be read, is out of
   order or names a number that was never given. Nothing is printed after that, and the run fails.
 - Its output is handed to the system before the next line is taken. If that fails, so does the run.
 - The number and status that are added to it are the ones that the rules above give.
 - The rest of it is printed byte for byte, less any byte-order marks before it and whitespace after.
+
+These are proved of the work list:
+- Every open case is in exactly one stop, and no other case is listed.
+- Every two cases in a stop are neighbors, and no stop has lines from opposite sides of a divided road.
+- The search for a case's stop finds the nearest that it may join, or the one started first in a tie.
+- A report adds one to its own case's waiting reports, and only a `closed` repair of that case clears
+  them. A stop's `reports` is the sum for its cases.
+- A case is passed by, and a stop has its status, exactly as described above.
+- No list is written after a bad line, and the run fails. If the write fails, the exit code is 3.
 
 The proofs stop there. These are only tested:
 - Splitting the input into lines, reading JSON and times, and which lines can't be read.
@@ -124,9 +184,15 @@ The proofs stop there. These are only tested:
 - Reading street names, with every abbreviation, kind and compass point, and so which spellings agree.
 - That the options and their defaults become the limits that the rules use, and the exit codes.
 - That a stamped line is valid JSON.
-- That the search of a case's earlier positions stays quick, and too shallow to overflow the stack.
+- That a work list reads the log as stamping does, and so has the same case numbers.
+- The order in which cases are taken, and that each enters the stop that was found for it.
+- A stop's location, street, direction and `since`, the order of its numbers and of the list, and
+  writing it as JSON.
+- That the searches of earlier positions and of neighbors stay quick, and too shallow to overflow the
+  stack.
 - That a longer log keeps the numbers of a shorter one. The proofs are about one run.
 
-Three things are checked as it runs, and would stop it: that a position is on the earth, that a
-distance is in range, and that a line that was read as an object ends with `}`. The tool's own code
-is proved to panic nowhere else, unless memory runs out or a count overflows.
+Four things are checked as it runs, and would stop it: that a position is on the earth, that a
+distance is in range, that a line that was read as an object ends with `}`, and that a stop has at
+most 2^56 reports. The tool's own code is proved to panic nowhere else, unless memory runs out or a
+count overflows.
