@@ -1,7 +1,12 @@
 # Notes
 
 ## Open questions
-None.
+- Should a quoted number outrank rules 2, 3 and 8 below? The ticket for `quoted_case` says that a report
+  joins the open or recently closed case that it quotes, and makes no exception. But it doesn't lift
+  those rules, and SPEC.md gives the first two. So they're kept: a report that's across the road from
+  the quoted case, beyond its maximum radius or on another street is matched as if it quoted none.
+  That caller is still told another number. To change this later would renumber logs that have such
+  a report.
 
 ## Rules that must always hold
 1. A case number never changes once it's written, and is never given to another hole. Numbers are
@@ -39,6 +44,10 @@ None.
   leave the real case open. `divided` is ignored in a line that has no direction.
 - A report with no direction may join a case on either side, but never brings the two together.
 - A repair by number with no position ignores its `uncertainty`, even a bad one.
+- `quoted_case` is read by its value, so `7.0` and `7e0` quote case 7, though a repair's `case` can't be
+  written so. A negative or huge whole number is one that was never given, and isn't a bad line.
+- A quote that's followed settles which hole a report is of. So one that quotes an open case with no
+  recent repair is a `repeat`, even at the very spot of another case that was just repaired.
 - Lines with the same time are taken in the order given.
 - Any time in a leap second counts as the start of the second after it.
 - A day is 24 hours, and a report at the very end of the period is still a possible failed patch.
