@@ -107,13 +107,19 @@ fn Casebook.forget_if_stale(edit self, number: Int) {
   @cases.swap_remove(number)
 }
 
-pub fn Casebook.report(edit self, sighting: Sighting) -> Stamp {
+pub fn Casebook.report(edit self, sighting: Sighting, quoted_case: Int? = none) -> Stamp {
   claim was_filed(old self, self, result.number, sighting)
   claim keeps_best_location(old self, self, result.number, sighting)
-  claim (old self).is_right_case(result.number, sighting)
 
-  // A report gets a new number only if it fits no case that's remembered.
-  claim (result.status == :new) == not (old self).has_fit(sighting)
+  // A report joins the case that it quotes, if it may. Otherwise it's matched by its position, and
+  // gets a new number only if it fits no case that's remembered.
+  claim if (old self).may_follow_quote(quoted_case, sighting) {
+    result.number == quoted_case and result.status != :new
+  } else {
+    (old self).is_right_case(result.number, sighting)
+      and (result.status == :new) == not (old self).has_fit(sighting)
+  }
+
   claim (result.status == :new) == not (old @cases).has(result.number)
 
   // A report that's sent again never starts a new case while its first case is remembered.
@@ -128,7 +134,7 @@ pub fn Casebook.report(edit self, sighting: Sighting) -> Stamp {
     and case.repaired_at == (old @cases).get(result.number)?.repaired_at
   claim changes_only(result.number, old self, self)
 
-  (number, is_new) = @file(sighting)
+  (number, is_new) = @file(sighting, quoted_case)
   if is_new { return Stamp { number, status: :new } }
   edit case = @cases[number]
   case.is_open = true
@@ -145,7 +151,7 @@ pub fn Casebook.repair_at(edit self, sighting: Sighting) -> Stamp {
   claim result.status == :closed
   claim @has_just_closed(result.number) and changes_only(result.number, old self, self)
 
-  (number, _) = @file(sighting)
+  (number, _) = @file(sighting, quoted_case: none)
   @close(number)
 }
 
@@ -187,16 +193,29 @@ fn is_recent(repaired_at: Moment?, now: Moment, patch_window: Duration) -> Bool 
 }
 
 // Adds the sighting to its case. Returns the case's number, and whether the case is new.
-fn Casebook.file(edit self, sighting: Sighting) -> (Int, Bool) {
+fn Casebook.file(edit self, sighting: Sighting, quoted_case: Int?) -> (Int, Bool) {
   claim was_filed(old self, self, result.0, sighting)
-  claim (old self).is_right_case(result.0, sighting)
-  claim result.1 == not (old self).has_fit(sighting)
+  claim if (old self).may_follow_quote(quoted_case, sighting) {
+    result.0 == quoted_case
+  } else {
+    (old self).is_right_case(result.0, sighting) and result.1 == not (old self).has_fit(sighting)
+  }
+
   claim result.1 == not (old @cases).has(result.0)
 
-  number = @nearest_fit(sighting) else return (@start_case(sighting), true)
+  known = @case_by_quote(sighting, quoted_case) else @nearest_fit(sighting)
+  number = known else return (@start_case(sighting), true)
   @cases[number].hole.add(sighting)
   @history = proof_only(@history.with_item_at(number - 1, @history[number - 1] + [sighting]))
   (number, false)
+}
+
+// A number can be misheard, so not even a quote takes a case across the road, onto another street
+// or beyond its radius.
+fn Casebook.case_by_quote(self, sighting: Sighting, quoted_case: Int?) -> Int? {
+  number = try quoted_case
+  case = try @cases.get(number)
+  if case.hole.admits(sighting, @reach.max_radius) { number } else { none }
 }
 
 fn Casebook.nearest_fit(self, sighting: Sighting) -> Int? {
@@ -272,6 +291,13 @@ spec fn Casebook.is_nearest_fit(self, number: Int, sighting: Sighting) -> Bool {
 
 spec fn Casebook.is_right_case(self, number: Int, sighting: Sighting) -> Bool {
   if @has_fit(sighting) { @is_nearest_fit(number, sighting) } else { number == @history.size + 1 }
+}
+
+// The quoted case is remembered, and would break no rule if it had this sighting too.
+spec fn Casebook.may_follow_quote(self, quoted_case: Int?, sighting: Sighting) -> Bool {
+  quoted_case is some(number)
+    and @cases.has(number)
+    and may_share_a_case(@history[number - 1] + [sighting], @reach.max_radius)
 }
 
 // The sighting was added under this number, which was either given before or is the next one, and

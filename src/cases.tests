@@ -111,3 +111,30 @@ test "a repair by number is measured from the most precise location, and doesn't
   expect book.repair_of(1, worked_at(each(-23, 83), 1)).status == :closed
   expect book.report(seen_at(-23, 1)) == Stamp { number: 2, status: :new }
 }
+
+test "a report joins the case that it quotes, though another is nearer or none fits" {
+  var book = new_book()
+  for position in [0, 40] { _ = book.report(seen_at(position, 1)) }
+  expect book.report(seen_at(each(40, -50), 1), quoted_case: 1)
+    == Stamp { number: 1, status: :repeat }
+}
+
+test "a quote doesn't take a case across the road, onto another street or beyond its radius" {
+  var book = new_book()
+  _ = book.report(seen_at(0, street: "Main St"))
+  _ = book.report(seen_at(45, 1, street: "N Main St", going: :north), quoted_case: 1)
+  stray = each(seen_at(0, going: :south), seen_at(0, street: "S Main St"), seen_at(51, 900))
+  expect book.report(stray, quoted_case: 1) == Stamp { number: 2, status: :new }
+  expect book.report(stray, quoted_case: 1) == Stamp { number: 2, status: :repeat }
+}
+
+test "a quote opens a closed case again, until it's forgotten" {
+  var book = new_book()
+  for position in [0, 1000] { _ = book.repair_at(seen_at(position)) }
+  book.advance_to(day(30))
+  expect book.report(seen_at(40), quoted_case: 1)
+    == Stamp { number: 1, status: :possible_failed_patch }
+  book.advance_to(day(30) + 1us)
+  expect book.report(seen_at(-40), quoted_case: 1) == Stamp { number: 1, status: :repeat }
+  expect book.report(seen_at(1000), quoted_case: 2) == Stamp { number: 3, status: :new }
+}

@@ -76,8 +76,17 @@ pub fn Hole.fits(self, sighting: Sighting, reach: Reach) -> Bool {
 
   sighting.point.is_within(reach.max_radius, @first_point)
     and @is_near(sighting, reach.tolerance)
-    and not (sighting.street is some(name) and @is_on_another_street_than(name))
-    and not (sighting.side is some(side) and @is_across_from(side))
+    and not @is_contradicted_by(sighting)
+}
+
+// Whether the sighting may be taken for this hole on a caller's word, even if it doesn't fit.
+pub fn Hole.admits(self, sighting: Sighting, max_radius: Length) -> Bool {
+  sighting.point.is_within(max_radius, @first_point) and not @is_contradicted_by(sighting)
+}
+
+fn Hole.is_contradicted_by(self, sighting: Sighting) -> Bool {
+  (sighting.street is some(name) and @is_on_another_street_than(name))
+    or (sighting.side is some(side) and @is_across_from(side))
 }
 
 fn Hole.is_on_another_street_than(self, name: Street) -> Bool {

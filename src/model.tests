@@ -70,28 +70,29 @@ fn History.was_just_repaired(self, today: Int) -> Bool {
 fn History.is_remembered(self, today: Int) -> Bool { @is_open or @was_just_repaired(today) }
 
 // Adds the sighting to its case, and returns that case's index.
-fn Model.file(edit self, sighting: Line) -> Int {
-  var matches = List<(Int, Int)>()
+fn Model.file(edit self, sighting: Line, quoted_case: Int? = none) -> Int {
+  var matches = List<(Bool, Int, Int)>()
   for index, history in @histories {
     best = history.most_precise()
     gap = squared_gap(best, sighting)
     if not history.is_remembered(@today) { continue }
     is_near_best = gap <= square(best.uncertainty + sighting.uncertainty + @reach.tolerance)
     least_gap = history.sightings.map(earlier => squared_gap(earlier, sighting)).sorted()[0]
-    if not is_near_best and least_gap > square(@reach.tolerance) { continue }
+    is_quoted = quoted_case == index + 1
+    if not is_quoted and not is_near_best and least_gap > square(@reach.tolerance) { continue }
     if squared_gap(history.sightings[0], sighting) > square(@reach.max_radius) { continue }
     if history.sightings.any(earlier => contradict(earlier, sighting)) { continue }
-    matches.push((gap, index))
+    matches.push((not is_quoted, gap, index))
   }
 
   if matches.is_empty() { @histories.push(History {}) }
-  chosen = if matches.is_empty() { @histories.size - 1 } else { matches.sorted()[0].1 }
+  chosen = if matches.is_empty() { @histories.size - 1 } else { matches.sorted()[0].2 }
   @histories[chosen].sightings.push(sighting)
   chosen
 }
 
-fn Model.report(edit self, sighting: Line) -> Stamp {
-  index = @file(sighting)
+fn Model.report(edit self, sighting: Line, quoted_case: Int? = none) -> Stamp {
+  index = @file(sighting, quoted_case)
   edit history = @histories[index]
   history.is_open = true
   var status = Status.repeat
@@ -149,6 +150,16 @@ fn any_line(edit rng: random.Rng, spread: Int, usual_base: Size) -> Line {
   }
 }
 
+// Half are of a case that began nearby. The rest are any number, even one that was never given.
+fn Model.any_quote(self, edit rng: random.Rng, line: Line) -> Int? {
+  if rng.below(2) == 0 { return rng.below(@histories.size + 3) - 1 }
+  nearby = @numbers().filter(number => {
+    squared_gap(@histories[number - 1].sightings[0], line) <= square(@reach.max_radius + 1)
+  })
+
+  if nearby.is_empty() { none } else { nearby[rng.below(nearby.size)] }
+}
+
 fn as_read(edit rng: random.Rng, line: Line) -> Sighting {
   street = Street.read(any_spelling(edit rng, line.street))
   Sighting { point: line.point, uncertainty: line.uncertainty, street, side: line.side }
@@ -168,6 +179,7 @@ test "two names agree, however they're written, unless a part of them differs" (
 }
 
 test "the casebook agrees with the model" (seed: u16) {
+  has_quotes = each(false, true)
   var rng = random.new(seed)
   reach = Reach { max_radius: rng.below(9), tolerance: rng.below(3) }
   spread = rng.below(12)
@@ -191,6 +203,10 @@ test "the casebook agrees with the model" (seed: u16) {
           position = Position { point: line.point, uncertainty: line.uncertainty }
           expect book.repair_of(index + 1, position) == model.repair(index, worked_at: line)
         }
+      }
+      2 | 3 if has_quotes => {
+        quoted_case = model.any_quote(edit rng, line)
+        expect book.report(sighting, quoted_case) == model.report(line, quoted_case)
       }
       else => expect book.report(sighting) == model.report(line)
     }
