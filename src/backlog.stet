@@ -57,10 +57,12 @@ fn drop_forgotten(edit addresses: Map<Int, Address>, book: Casebook) {
   }
 }
 
-pub fn Backlog.report(edit self, sighting: Sighting, wording: Wording) {
-  claim any Casebook.report(_, _) returned stamp { follows_report(old self, self, stamp) }
+pub fn Backlog.report(edit self, sighting: Sighting, wording: Wording, quoted_case: Int? = none) {
+  claim any Casebook.report(_, _, quote) returned stamp {
+    quote == quoted_case and follows_report(old self, self, stamp)
+  }
 
-  Stamp { number, status } = @book.report(sighting)
+  Stamp { number, status } = @book.report(sighting, quoted_case)
   update_address(edit @addresses, number, sighting, wording)
   edit waiting = @waiting.get_or_insert_by(number, () => Waiting {
     first_report: @reports_seen,

@@ -8,7 +8,7 @@ import ./sides { Direction, Side }
 import ./streets { Street }
 
 pub type Event =
-  | report(Sighting)
+  | report(Sighting, quoted_case: Int?)
   | repair_at(Sighting)
   | repair_of(case_number: Int, position: Position?)
 
@@ -50,12 +50,37 @@ fn refuse_if_present(object: json.Node, name: Str) {
 fn read_event(object: json.Node, default_uncertainty: Length) -> Event {
   kind = object.at("type")
   match kind.text() {
-    "report" => :report(read_sighting(object, default_uncertainty))
+    "report" => :report(read_sighting(object, default_uncertainty), read_quoted_case(object))
     "repair" if object.get("case") is some(number) =>
       :repair_of(number.int(), read_optional_position(object, default_uncertainty))
     "repair" => :repair_at(read_sighting(object, default_uncertainty))
     else => fail kind.error("must be report or repair")
   }
+}
+
+fn read_quoted_case(object: json.Node) -> Int? {
+  field = object.at("quoted_case")
+  match field.value() {
+    :missing | :null => none
+
+    // A whole number outside this range was never given to a case, so it counts as no quote.
+    :number(text) if is_whole(text) => field.decimal(1, Int.max_value(), places: 0) catch _ { none }
+    else => fail field.error("must be a whole number")
+  }
+}
+
+// This goes by a JSON number's digits, since it may be too large for an Int and too exact for a
+// float.
+fn is_whole(number: Str) -> Bool {
+  (mantissa, exponent) = number.trim_prefix("-").cut_in(ascii_set("eE"))
+  (before_point, _) = mantissa.cut('.')
+  digit_count = mantissa.replace(".", "").trim_end_chars("0").size
+  if digit_count == 0 { return true }
+
+  // An exponent that's too large for an Int moves the point past every digit.
+  power = exponent else "0"
+  shift = power.to_int() else return not power.starts_with("-")
+  digit_count - before_point.size <= shift
 }
 
 fn read_time(field: json.Node) -> Moment {

@@ -3,7 +3,7 @@ import ./samples { seen_at }
 const start = `{"type":"report","time":"1970-01-01T01:00:00+01:00","lat":45,"lon":-93.5`
 
 fn sighting_with(members: Str) -> Sighting {
-  :report(sighting) = read("{start}{members}}", 1000).event else panic("it's a report")
+  :report(sighting, _) = read("{start}{members}}", 1000).event else panic("it's a report")
   sighting
 }
 
@@ -16,12 +16,10 @@ test "a report needs only a time and a position" {
   nothing = each("", `,"uncertainty":null,"street":"","direction":" ","divided":null`)
   expect read("{start}{nothing}}", 1000) == Entry {
     time: Moment.epoch(),
-    event: :report(Sighting {
-      point: Point.at(45.0, -93.5),
-      uncertainty: 1000,
-      street: none,
-      side: none,
-    }),
+    event: :report(
+      Sighting { point: Point.at(45.0, -93.5), uncertainty: 1000, street: none, side: none },
+      none,
+    ),
   }
 }
 
@@ -32,6 +30,43 @@ test "the optional fields are read" {
   expect sighting_with(`,"direction":"SB"`).side == Side { direction: :south, is_divided: true }
   expect sighting_with(`,"direction":"E","divided":false`).side
     == Side { direction: :east, is_divided: false }
+}
+
+fn quoting(value: Str) -> Text { "{start},\"quoted_case\":{value}}" }
+
+fn quote_in(line: Str) -> Int? {
+  :report(_, quoted_case) = read(line, 1000).event else panic("it's a report")
+  quoted_case
+}
+
+test "a quoted number is read by its value" {
+  expect quote_in(quoting(each("70", "70.00", "7e1", "0.07E+3", "7000e-02"))) == 70
+}
+
+test "a null, or a whole number that no case could have, counts as no quote" {
+  huge = "9".repeat(400)
+  value = each("null", "0", "-0.0e-5", "-7", "9223372036854775808", huge, "1.5e999", "1e{huge}")
+  expect quote_in(quoting(value)) is none
+}
+
+test "any other quoted value is refused" {
+  huge = "9".repeat(400)
+  not_numbers: List<Text> = [`"7"`, `""`, `"9007199254740993"`, "true", "[7]", "\{}"]
+  fractions: List<Text> = ["1.5", "-0.5", "70e-2", "7.0000000000000000001", "{huge}.5", "1e-{huge}"]
+  for value in not_numbers + fractions {
+    expect problem(quoting(value)) == `"quoted_case": must be a whole number`
+  }
+}
+
+test "a quoted number is whole if it leaves no remainder" (thousandths: u16) {
+  exponent = each(-2..=4)
+  line = quoting("{thousandths / 1000}.{(thousandths % 1000).zero_pad(3)}e{exponent}")
+  scaled = Int(thousandths) * 10.pow(exponent + 2)
+  if scaled % 100_000 == 0 {
+    expect (quote_in(line) else 0) == scaled / 100_000
+  } else {
+    expect quote_in(line) fails json.Error { path: "quoted_case", .. }
+  }
 }
 
 test "a mistake is named" {
@@ -79,7 +114,7 @@ test "a number that isn't finite is refused" {
 }
 
 test "a line can't be stamped twice" {
-  expect problem(stamped(start + "}", :report(seen_at(0)), Stamp { number: 1, status: :new }))
+  expect problem(stamped(start + "}", :report(seen_at(0), none), Stamp { number: 1, status: :new }))
     == `"case": is already there, and can't change`
 }
 
@@ -118,7 +153,7 @@ test "a repair that names its case has no use for a street, a side or an uncerta
 }
 
 test "a stamp leaves the rest of the line as it was" {
-  expect stamped(` { "id": 1.50, "more": {"a":"\u00e9}"} } `, :report(seen_at(0)), Stamp {
+  expect stamped(` { "id": 1.50, "more": {"a":"\u00e9}"} } `, :report(seen_at(0), none), Stamp {
     number: 7,
     status: :repeat,
   }) == ` { "id": 1.50, "more": {"a":"\u00e9}"} ,"case":7,"case_status":"repeat"}`

@@ -69,7 +69,7 @@ fn stamp_line(edit book: Casebook, bytes: [u8], default_uncertainty: Length) -> 
   entry = lines.read(line, default_uncertainty)
   book.advance_to(entry.time)
   stamp = match entry.event {
-    :report(sighting) => book.report(sighting)
+    :report(sighting, quoted_case) => book.report(sighting, quoted_case)
     :repair_at(sighting) => book.repair_at(sighting)
     :repair_of(number, position) => book.repair_of(number, position)
   }
@@ -115,7 +115,8 @@ fn record_line(edit backlog: Backlog, raw_line: [u8], default_uncertainty: Lengt
   entry = lines.read(line, default_uncertainty)
   backlog.advance_to(entry.time)
   match entry.event {
-    :report(sighting) => backlog.report(sighting, lines.read_wording(line))
+    :report(sighting, quoted_case) =>
+      backlog.report(sighting, lines.read_wording(line), quoted_case)
     :repair_at(sighting) => backlog.repair_at(sighting, lines.read_wording(line))
     :repair_of(number, position) => backlog.repair_of(number, position)
   }
@@ -214,8 +215,8 @@ spec fn is_out_of_place(book: Casebook, entry: Entry) -> Bool {
 // A casebook gave this stamp when it was asked about the entry, at the entry's time.
 spec fn was_answered(entry: Entry, stamp: Stamp) -> Bool {
   match entry.event {
-    :report(sighting) => any Casebook.report(book, asked) returned answer {
-      book.now == entry.time and asked == sighting and answer == stamp
+    :report(sighting, quoted_case) => any Casebook.report(book, asked, quote) returned answer {
+      book.now == entry.time and asked == sighting and quote == quoted_case and answer == stamp
     }
     :repair_at(sighting) => any Casebook.repair_at(book, asked) returned answer {
       book.now == entry.time and asked == sighting and answer == stamp
@@ -231,7 +232,7 @@ spec fn is_on_record(before: Casebook, after: Casebook, entry: Entry, stamp: Sta
   after.now == entry.time
     and (stamp.status != :closed or after.has_just_closed(stamp.number))
     and match entry.event {
-      :report(sighting) | :repair_at(sighting) =>
+      :report(sighting, _) | :repair_at(sighting) =>
         cases.was_filed(before, after, stamp.number, sighting)
       :repair_of(number, _) => stamp.number == number and after.history == before.history
     }
