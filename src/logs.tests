@@ -22,6 +22,21 @@ fn any_log(seed: u16) -> List<Text> {
   })
 }
 
+fn quoting(line: Str, number: Int) -> Text {
+  line.replace(`"report"`, "\"report\",\"quoted_case\":{number}")
+}
+
+// Every report quotes a number at random, so most of them are of some other hole.
+fn with_quotes(log: [Text], seed: u16) -> List<Text> {
+  var rng = random.new(seed)
+  log.map(line => quoting(line, rng.below(12)))
+}
+
+fn plain_or_quoting_log(seed: u16) -> List<Text> {
+  log = any_log(seed)
+  if each(false, true) { with_quotes(log, seed) } else { log }
+}
+
 fn output_for(log: [Text]) -> List<Text> {
   run = run_command(options, input: log.join("\n"))
   expect run.exit_code == 0 and run.stderr == ""
@@ -29,7 +44,7 @@ fn output_for(log: [Text]) -> List<Text> {
 }
 
 test "adding lines to a log keeps the stamps of the earlier ones" (seed: u16) with scenarios {
-  log = any_log(seed)
+  log = plain_or_quoting_log(seed)
   scenarios.run(main.main, autostart: false, () => {
     whole = output_for(log)
     expect whole.size == log.size
@@ -95,7 +110,7 @@ fn meters_between(a: Written, b: Written) -> F64 {
 
 // The proofs begin once a line is parsed. This looks at the degrees and the words themselves.
 test "no case that's written crosses the road or outgrows its radius" (seed: u16) with scenarios {
-  log = any_log(seed)
+  log = plain_or_quoting_log(seed)
   scenarios.run(main.main, autostart: false, () => {
     var cases = Map<Int, List<Written>>()
     for index, line in output_for(log) {
@@ -116,6 +131,16 @@ fn stamps_for(log: [Text]) -> List<(Int, Text)> {
   output_for(log).map(line => {
     doc = json.parse(line)
     (doc.at("case").int(), "{doc.at("case_status").text()}")
+  })
+}
+
+test "quoting the number that a report would get anyway changes no stamp" (seed: u16)
+    with scenarios {
+  log = any_log(seed)
+  scenarios.run(main.main, autostart: false, () => {
+    stamps = stamps_for(log)
+    quoted = List.filled_by(log.size, index => quoting(log[index], stamps[index].0))
+    expect stamps_for(quoted) == stamps
   })
 }
 
@@ -148,7 +173,7 @@ test "a repair only closes a hole that's near it, or else changes nothing" (seed
 
 test "the work list has just the cases and reports that the stamps leave open" (seed: u16)
     with scenarios {
-  log = any_log(seed)
+  log = plain_or_quoting_log(seed)
   scenarios.run(main.main, autostart: false, () => {
     var waiting = Map<Int, Int>(), directions = Set<(Int, Text)>()
     for index, (number, status) in stamps_for(log) {

@@ -298,6 +298,7 @@ fn Model.work_list(self, log: [Logged]) -> Text {
 }
 
 test "the work list agrees with the model" (seed: u16) {
+  has_quotes = each(false, true)
   var rng = random.new(seed)
   reach = Reach { max_radius: rng.below(9), tolerance: rng.below(3) }
   spread = rng.below(20)
@@ -320,8 +321,10 @@ test "the work list agrees with the model" (seed: u16) {
       index = model.file(line)
       model.repair(index)
     } else {
-      backlog.report(sighting, worded(at))
-      model.report(line)
+      is_quoting = has_quotes and rng.below(2) == 0
+      quoted_case = if is_quoting { model.any_quote(edit rng, line) } else { none }
+      backlog.report(sighting, worded(at), quoted_case)
+      model.report(line, quoted_case)
     }
 
     neighbors = model.numbers().filter(other => model.are_neighbors(stamp.number, other))
