@@ -213,6 +213,8 @@ fn Casebook.file(edit self, sighting: Sighting, quoted_case: Int?) -> (Int, Bool
 // A number can be misheard, so not even a quote takes a case across the road, onto another street
 // or beyond its radius.
 fn Casebook.case_by_quote(self, sighting: Sighting, quoted_case: Int?) -> Int? {
+  claim result == if @may_follow_quote(quoted_case, sighting) { quoted_case } else { none }
+
   number = try quoted_case
   case = try @cases.get(number)
   if case.hole.admits(sighting, @reach.max_radius) { number } else { none }

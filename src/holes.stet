@@ -74,6 +74,7 @@ pub fn Hole.fits(self, sighting: Sighting, reach: Reach) -> Bool {
     may_share_a_case(@sightings + [sighting], reach.max_radius)
   }
 
+  proof rules.only_the_next_needs_checking(@sightings, sighting, reach.max_radius)
   sighting.point.is_within(reach.max_radius, @first_point)
     and @is_near(sighting, reach.tolerance)
     and not @is_contradicted_by(sighting)
@@ -81,10 +82,17 @@ pub fn Hole.fits(self, sighting: Sighting, reach: Reach) -> Bool {
 
 // Whether the sighting may be taken for this hole on a caller's word, even if it doesn't fit.
 pub fn Hole.admits(self, sighting: Sighting, max_radius: Length) -> Bool {
+  claim if may_share_a_case(@sightings, max_radius) {
+    result == may_share_a_case(@sightings + [sighting], max_radius)
+  }
+
+  proof rules.only_the_next_needs_checking(@sightings, sighting, max_radius)
   sighting.point.is_within(max_radius, @first_point) and not @is_contradicted_by(sighting)
 }
 
 fn Hole.is_contradicted_by(self, sighting: Sighting) -> Bool {
+  claim result == rules.contradicts_any(@sightings, sighting)
+
   (sighting.street is some(name) and @is_on_another_street_than(name))
     or (sighting.side is some(side) and @is_across_from(side))
 }

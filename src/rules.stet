@@ -44,6 +44,27 @@ pub spec fn may_share_a_case(sightings: [Sighting], max_radius: Int) -> Bool {
   }
 }
 
+pub spec fn contradicts_any(sightings: [Sighting], next: Sighting) -> Bool {
+  any earlier in sightings {
+    are_on_different_streets(earlier, next) or are_on_opposite_sides(earlier, next)
+  }
+}
+
+pub proof fn only_the_next_needs_checking(sightings: [Sighting], next: Sighting, max_radius: Int) {
+  require sightings.size > 0
+  claim if may_share_a_case(sightings, max_radius) {
+    may_share_a_case(sightings + [next], max_radius)
+      == (are_within(max_radius, next.point, sightings[0].point)
+        and not contradicts_any(sightings, next))
+  }
+
+  prove not are_on_different_streets(next, next) and not are_on_opposite_sides(next, next)
+  prove every earlier in sightings {
+    are_on_different_streets(earlier, next) == are_on_different_streets(next, earlier)
+      and are_on_opposite_sides(earlier, next) == are_on_opposite_sides(next, earlier)
+  }
+}
+
 // The position of the sighting with the least uncertainty, or of the earliest in a tie.
 pub spec fn most_precise_index(sightings: [Sighting]) -> Int {
   claim if sightings.size > 0 {
