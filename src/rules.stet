@@ -59,10 +59,6 @@ pub proof fn only_the_next_needs_checking(sightings: [Sighting], next: Sighting,
   }
 
   prove not are_on_different_streets(next, next) and not are_on_opposite_sides(next, next)
-  prove every earlier in sightings {
-    are_on_different_streets(earlier, next) == are_on_different_streets(next, earlier)
-      and are_on_opposite_sides(earlier, next) == are_on_opposite_sides(next, earlier)
-  }
 }
 
 // The position of the sighting with the least uncertainty, or of the earliest in a tie.
