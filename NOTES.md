@@ -51,7 +51,8 @@
 - Lines with the same time are taken in the order given.
 - Any time in a leap second counts as the start of the second after it.
 - A day is 24 hours, and a report at the very end of the period is still a possible failed patch.
-- A report that's sent again may join another case than its first, if that one is now nearer.
+- A report that's sent again may join another case than its first, if that one is now nearer, or the
+  number that it quotes has been given since.
 - Of two equally precise locations in a case, the earlier is used.
 - Reports at a corner that name different streets get different cases. Misspellings aren't mended.
 - Spaces within a street's name don't count, so "S Park St" agrees with "Spark St". But a

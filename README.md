@@ -38,6 +38,7 @@ one hole take about one.
 | `street` | Optional. The street's name, with no house number. `unknown` or `N/A` counts as missing |
 | `direction` | Optional. The direction of travel: `N`, `NE` and so on, or as in `NB`, `north` or `northbound` |
 | `divided` | Optional. `false` if the road isn't divided. Otherwise it's taken to be |
+| `quoted_case` | Optional, in a report: [the case number that the caller quoted](#when-a-caller-quotes-a-number). A repair's is ignored |
 | `case` | Only in a repair: the case that it closes. The position is then optional, but half of one is a bad line |
 
 Other fields pass through untouched.
@@ -63,8 +64,8 @@ A line fits an open or recently closed case if all of these hold:
 - No line of the case is across the road from it. That means that their directions differ by a right
   angle or more, unless both say `"divided": false`.
 
-It joins the fitting case whose most precise location is nearest, or the older one in a tie. If none
-fits, it starts a new case.
+Unless [a quoted number](#when-a-caller-quotes-a-number) decides, it joins the fitting case whose most
+precise location is nearest, or the older one in a tie. If none fits, it starts a new case.
 
 **A repair with neither a number nor a direction may close the hole across the road,** which is then
 forgotten unrepaired. So have crews give one or the other.
@@ -82,6 +83,21 @@ radius.
 | `closed` | A repair, which closed this case. A hole that nobody reported gets a new number |
 | `forgotten` | A repair that names a case that was closed too long ago. Nothing changes |
 | `too_far` | A repair that names a remembered case, but was made too far from it. Nothing changes, and the run goes on |
+
+## When a caller quotes a number
+A report with `"quoted_case": 7` joins case 7 if that's open or recently closed, even where another
+case is nearer or the report would have started a new one. It still needs its position. It's stamped
+as usual, so it's a `repeat` or a `possible_failed_patch`. From then on it's one of that case's lines
+like any other, both for matching and in the work list.
+
+**A quote lifts only the second of the four conditions above.** A report that's beyond the case's
+maximum radius, on another street or across the road is matched as if it quoted none, so that a
+misheard number can't hide a hole somewhere else. So is one whose number was never given, or whose
+case is forgotten. The run goes on, and the report keeps its `quoted_case` as it was written, so tell
+the caller the number in `case`.
+
+A null counts as missing. Any other value that isn't a whole number, such as `"7"` or `1.5`, is a bad
+line.
 
 ## When street names agree
 Letter case, accents, most punctuation, zero-width spaces and the abbreviations in src/streets.stet
@@ -116,6 +132,10 @@ END
 **A `maybe_repaired` stop is a guess, and stays listed until its cases are closed.** Once someone has
 seen that the hole is gone, add a repair by number to the log for each of them.
 
+**One very vague repair can turn a whole district's stops to `maybe_repaired`.** If it's uncertain by
+kilometers, has no street or direction and fits no case, it passes by every open case in that range.
+So have crews give a case number or a precise position.
+
 Two cases are *neighbors* if their most precise locations are no farther apart than their two
 uncertainties plus the maximum radius, and no line of one is across the road from, or names another
 street than, any line of the other. A repair by number isn't one of a case's lines.
@@ -146,14 +166,17 @@ and the exit code is 3 if the list can't be written. A million lines that leave 
 with every case and later repair within its reach, so ten thousand of them can take a minute.
 
 ## What's proved, and what's tested
-These are proved for any sequence of lines, once each has been read into a time, a point, a street
-and a side of the road. A repair that names its case doesn't count as one of that case's lines.
+These are proved for any sequence of lines, once each has been read into a time, a point, a street,
+a side of the road and any quoted number. A repair that names its case doesn't count as one of that
+case's lines.
 - A line's case never changes, and a new case gets a number that was never used.
 - Two lines whose directions put them on opposite sides of a divided road never share a case. Nor do
   two whose street names, as they were read, don't agree.
 - No line is beyond the maximum radius from its case's first location.
-- A line fits a case exactly when the four conditions above hold. It joins the nearest remembered
-  case that it fits, or the older one in a tie, and starts a new case only if it fits none.
+- A report joins the remembered case that it quotes, unless that would break one of those rules on
+  sides, streets and the radius.
+- Any other line joins the nearest remembered case that it fits, or the older one in a tie, and starts
+  a new case only if it fits none. It fits a case exactly when the four conditions above hold.
 - A report that's sent again never starts a new case while its first case is remembered.
 - A report is labeled as a possible failed patch exactly when its case had a recent repair.
 - A repair by position is always `closed`. One by number is refused if the number was never given,
@@ -179,7 +202,8 @@ These are proved of the work list:
 - No list is written after a bad line, and the run fails. If the write fails, the exit code is 3.
 
 The proofs stop there. These are only tested:
-- Splitting the input into lines, reading JSON and times, and which lines can't be read.
+- Splitting the input into lines, reading JSON, times and quoted numbers, and which lines can't be
+  read.
 - Reading directions, and turning degrees into points (to about 2 cm).
 - Reading street names, with every abbreviation, kind and compass point, and so which spellings agree.
 - That the options and their defaults become the limits that the rules use, and the exit codes.
