@@ -91,10 +91,12 @@ as usual, so it's a `repeat` or a `possible_failed_patch`. From then on it's one
 like any other, both for matching and in the work list.
 
 **A quote lifts only the second of the four conditions above.** A report that's beyond the case's
-maximum radius, on another street or across the road is matched as if it quoted none, so that a
-misheard number can't hide a hole somewhere else. So is one whose number was never given, or whose
-case is forgotten. The run goes on, and the report keeps its `quoted_case` as it was written, so tell
-the caller the number in `case`.
+maximum radius, on another street or across the road is matched as if it quoted none. So is one whose
+number was never given, or whose case is forgotten. The run goes on, and the report keeps its
+`quoted_case` as it was written, so tell the caller the number in `case`.
+
+**Within those limits, a misheard number puts two holes in one case,** and repairing either one can
+take both off the work list.
 
 A null counts as missing. Any other value that isn't a whole number, such as `"7"` or `1.5`, is a bad
 line.
@@ -166,55 +168,57 @@ and the exit code is 3 if the list can't be written. A million lines that leave 
 with every case and later repair within its reach, so ten thousand of them can take a minute.
 
 ## What's proved, and what's tested
-These are proved for any sequence of lines, once each has been read into a time, a point, a street,
-a side of the road and any quoted number. A repair that names its case doesn't count as one of that
-case's lines.
+The proofs cover any sequence of lines in one run, once their fields have been read. A case is
+*remembered* while it's open or recently closed. Its *lines* are its reports and its repairs by
+position, and not its repairs by number.
+
+Proved of matching:
 - A line's case never changes, and a new case gets a number that was never used.
 - Two lines whose directions put them on opposite sides of a divided road never share a case. Nor do
-  two whose street names, as they were read, don't agree.
+  two whose street names don't agree.
 - No line is beyond the maximum radius from its case's first location.
 - A report joins the remembered case that it quotes, unless that would break one of those rules on
   sides, streets and the radius.
-- Any other line joins the nearest remembered case that it fits, or the older one in a tie, and starts
-  a new case only if it fits none. It fits a case exactly when the four conditions above hold.
+- Any other line joins the nearest remembered case that it [fits](#how-a-case-is-chosen), or the older
+  one in a tie. It starts a new case only if it fits none.
 - A report that's sent again never starts a new case while its first case is remembered.
-- A report is labeled as a possible failed patch exactly when its case had a recent repair.
+- A report is labeled as a possible failed patch exactly when the case that it joins had a recent repair.
 - A repair by position is always `closed`. One by number is refused if the number was never given,
-  and `forgotten` if its case is no longer remembered. Otherwise it's `too_far` exactly when its
-  position is beyond the limit above, and else `closed`. Other cases stay as they are.
-- A repair that's `too_far` changes no case, and doesn't restart a recent period.
+  `forgotten` if its case is no longer remembered, `too_far` if its position is beyond
+  [the limit](#how-a-case-is-chosen), and otherwise `closed`.
+- A repair closes no case but its own. One that's `too_far` changes no case, and doesn't restart a
+  recent period.
 - A case is forgotten exactly when it's closed and its repair is no longer recent.
 
-These are proved of each line that's taken from the input to be stamped:
-- It's printed once, unless it's blank or refused. It's only refused if it can't be read, is out of
-  order or names a number that was never given. Nothing is printed after that, and the run fails.
-- Its output is handed to the system before the next line is taken. If that fails, so does the run.
-- The number and status that are added to it are the ones that the rules above give.
+Proved of stamping:
+- Each report or repair is printed once, with the number and status that those rules give, unless it's
+  refused.
 - The rest of it is printed byte for byte, less any byte-order marks before it and whitespace after.
+- It's only refused if it can't be read, is out of order or is a repair of a number that was never
+  given. Nothing is stamped after that, and the run fails.
+- It's written out before the next one is handled. If that write fails, so does the run.
 
-These are proved of the work list:
-- Every open case is in exactly one stop, and no other case is listed.
+Proved of the work list:
+- Every open case is in exactly one stop, and no other case is in any.
 - Every two cases in a stop are neighbors, and no stop has lines from opposite sides of a divided road.
-- The search for a case's stop finds the nearest that it may join, or the one started first in a tie.
-- A report adds one to its own case's waiting reports, and only a `closed` repair of that case clears
-  them. A stop's `reports` is the sum for its cases.
-- A case is passed by, and a stop has its status, exactly as described above.
-- No list is written after a bad line, and the run fails. If the write fails, the exit code is 3.
+- A stop's `reports` counts its cases' reports since each was last closed.
+- A case is passed by, and a stop has its status, exactly as [described above](#the-work-list).
+- Once a line is refused, no list is written, and the run fails. If writing the list fails, so does
+  the run.
 
-The proofs stop there. These are only tested:
-- Splitting the input into lines, reading JSON, times and quoted numbers, and which lines can't be
-  read.
-- Reading directions, and turning degrees into points (to about 2 cm).
-- Reading street names, with every abbreviation, kind and compass point, and so which spellings agree.
+These are only tested:
+- Reading the input: splitting it into lines, telling which can't be read, and reading each field.
+  That includes which spellings of a street agree, and turning degrees into positions (to about 2 cm).
 - That the options and their defaults become the limits that the rules use, and the exit codes.
 - That a stamped line is valid JSON.
-- That a work list reads the log as stamping does, and so has the same case numbers.
-- The order in which cases are taken, and that each enters the stop that was found for it.
-- A stop's location, street, direction and `since`, the order of its numbers and of the list, and
-  writing it as JSON.
-- That the searches of earlier positions and of neighbors stay quick, and too shallow to overflow the
-  stack.
-- That a longer log keeps the numbers of a shorter one. The proofs are about one run.
+- That a longer log keeps the numbers of a shorter one.
+- That the work list reads the log as stamping does. So it's only tested that it takes in every report
+  and repair, gives them the same numbers and statuses, and refuses the same bad lines.
+- That cases which could share a stop do share one. The search for the nearest stop that a case may
+  join is proved, but not that the case is then put there, or the order in which cases are taken.
+- A stop's location, street, direction and `since`, and the order of its numbers and of the list.
+- That every stop is then written out, as JSON.
+- That large logs stay quick, and don't overflow the stack.
 
 Four things are checked as it runs, and would stop it: that a position is on the earth, that a
 distance is in range, that a line that was read as an object ends with `}`, and that a stop has at
