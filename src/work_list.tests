@@ -171,3 +171,41 @@ test "a list that can't be written exits with 3" with scenarios {
     expect process.wait_for_exit(1m) == 3
   })
 }
+
+// A ten-thousandth of a degree of latitude is about 11 meters.
+fn report_at(latitude: Str, members: Str = "") -> Text {
+  report("01-04", "\"lat\":{latitude},\"lon\":-93{members}")
+}
+
+// A stop with no street or direction, whose cases each have one report from `report_at`.
+fn stop_at(latitude: Str, uncertainty: Int, cases: [Int], status: Str = "open") -> Text {
+  "\{\"cases\":[{cases.map(number => "{number}").join(",")}],\"lat\":{latitude},\"lon\":-93,"
+    + "\"uncertainty\":{uncertainty},\"street\":null,\"direction\":null,\"reports\":{cases.size},"
+    + "\"since\":\"2027-01-04T08:00:00Z\",\"status\":\"{status}\"}"
+}
+
+test "two precise holes 56 meters apart are two stops" with scenarios {
+  log = [report_at("45", `,"uncertainty":3`), report_at("45.0005", `,"uncertainty":3`)]
+  expect_list("", log, [stop_at("45", 3, [1]), stop_at("45.0005", 3, [2])])
+}
+
+test "cases share a stop within their uncertainties plus the tolerance" with scenarios {
+  log = [
+    report_at("45"),
+    report_at("45.00021"),
+    report_at("45.00042"),
+    report_at("45.02"),
+    report_at("45.02022"),
+    report_at("45.01", `,"uncertainty":0`),
+    report_at("45.0105", `,"uncertainty":0`),
+    report_at("45.01029", `,"uncertainty":30`),
+  ]
+  expect_list("--max-radius 20 --tolerance 4", log, [
+    stop_at("45", 10, [1, 2]),
+    stop_at("45.0105", 0, [7, 8]),
+    stop_at("45.00042", 10, [3]),
+    stop_at("45.02", 10, [4]),
+    stop_at("45.02022", 10, [5]),
+    stop_at("45.01", 0, [6]),
+  ])
+}
