@@ -97,7 +97,7 @@ fn Written.read(line: Str) -> Written? {
     latitude: doc.at("lat").decode<F64>(),
     longitude: doc.at("lon").decode<F64>(),
     uncertainty: doc.at("uncertainty").int(),
-    direction: doc.at("direction").text(),
+    direction: doc.at("direction").opt_text() else "",
   }
 }
 
@@ -194,5 +194,33 @@ test "the work list has just the cases and reports that the stamps leave open" (
     }
 
     expect listed.sorted() == waiting.keys().sorted()
+  })
+}
+
+// The most precise line of each case, and the earliest in a tie.
+fn locations_in(stamped: [Text]) -> Map<Int, Written> {
+  var locations = Map<Int, Written>()
+  for line in stamped {
+    written = Written.read(line) else continue
+    edit best = locations.get_or_insert(json.parse(line).at("case").int(), written)
+    if written.uncertainty < best.uncertainty { best = written }
+  }
+
+  locations
+}
+
+test "a crew that's sent to a stop could find each of its holes there" (seed: u16) with scenarios {
+  log = plain_or_quoting_log(seed)
+  scenarios.run(main.main, autostart: false, () => {
+    locations = locations_in(output_for(log))
+    run = run_command("--work-list {options}", input: log.join("\n"))
+    expect run.exit_code == 0 and run.stderr == ""
+    for line in run.stdout.lines() {
+      stop = Written.read(line) else panic("a stop has a position")
+      for number in json.parse(line).at("cases").decode<List<Int>>() {
+        hole = locations[number]
+        expect meters_between(stop, hole) < F64(stop.uncertainty + hole.uncertainty + 5) + 0.02
+      }
+    }
   })
 }

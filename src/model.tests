@@ -221,8 +221,8 @@ fn Model.best(self, number: Int) -> Line { @histories[number - 1].most_precise()
 
 fn Model.numbers(self) -> List<Int> { List.filled_by(@histories.size, index => index + 1) }
 
-fn Model.are_neighbors(self, a: Int, b: Int) -> Bool {
-  limit = @best(a).uncertainty + @best(b).uncertainty + @reach.max_radius
+fn Model.are_close(self, a: Int, b: Int, margin: Int) -> Bool {
+  limit = @best(a).uncertainty + @best(b).uncertainty + margin
   (ours, theirs) = (@histories[a - 1].sightings, @histories[b - 1].sightings)
   squared_gap(@best(a), @best(b)) <= square(limit)
     and not ours.any(one => theirs.any(other => contradict(one, other)))
@@ -234,7 +234,7 @@ fn Model.stops(self) -> List<List<Int>> {
   for number in open.sorted_by(number => @best(number).uncertainty) {
     var choices = List<(Int, Int)>()
     for index, stop in stops {
-      if not stop.all(other => @are_neighbors(number, other)) { continue }
+      if not stop.all(other => @are_close(number, other, @reach.tolerance)) { continue }
       choices.push((squared_gap(@best(number), @best(stop[0])), index))
     }
 
@@ -327,7 +327,8 @@ test "the work list agrees with the model" (seed: u16) {
       model.report(line, quoted_case)
     }
 
-    neighbors = model.numbers().filter(other => model.are_neighbors(stamp.number, other))
+    neighbors =
+      model.numbers().filter(other => model.are_close(stamp.number, other, reach.max_radius))
     log.push(Logged { line: if is_by_number { none } else { line }, stamp, neighbors })
     if at % 15 == 14 { expect work_list.text(backlog) == model.work_list(log) }
   }

@@ -2,7 +2,7 @@
 import json { Json, RawJson }
 import ./backlog { Backlog }
 import ./cases { is_open }
-import ./rules { are_on_opposite_sides }
+import ./rules { are_on_opposite_sides, may_share_a_stop }
 import ./stops { Stop }
 
 // These are in the list's order.
@@ -36,6 +36,8 @@ fn listings(backlog: Backlog) -> List<Listing> {
       == if is_open(backlog.book.cases, number) { 1 } else { 0 }
   }
 
+  // A crew closes all of a stop's numbers, so a second hole among them would be lost.
+  claim every listing in result { could_be_one_hole(listing.row.cases, backlog) }
   claim every listing in result { is_on_one_side(listing.row.cases, backlog) }
   claim every listing in result { sums_up_its_cases(listing.row, backlog) }
 
@@ -96,6 +98,15 @@ fn status_of(numbers: [Int], backlog: Backlog) -> Status {
 }
 
 // The rest are terms for the claims above.
+
+spec fn could_be_one_hole(numbers: [Int], backlog: Backlog) -> Bool {
+  history = backlog.book.history
+  (every number in numbers { 1 <= number <= history.size }) and every one in numbers {
+    every other in numbers {
+      one == other or may_share_a_stop(history[one - 1], history[other - 1], backlog.book.reach)
+    }
+  }
+}
 
 // No two of the lines that were stamped with these numbers are across the road from each other.
 spec fn is_on_one_side(numbers: [Int], backlog: Backlog) -> Bool {
