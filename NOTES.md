@@ -29,6 +29,7 @@
     and no other case is listed.
 12. A stop never has lines from opposite sides of a divided road.
 13. A work list counts every waiting report exactly once.
+14. No two cases in a stop are farther apart than their two uncertainties plus the tolerance.
 
 ## Other rules
 - Blank lines are dropped, and so are byte-order marks at the start of any line and whitespace at

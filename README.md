@@ -138,12 +138,16 @@ seen that the hole is gone, add a repair by number to the log for each of them.
 kilometers, has no street or direction and fits no case, it passes by every open case in that range.
 So have crews give a case number or a precise position.
 
-Two cases are *neighbors* if their most precise locations are no farther apart than their two
-uncertainties plus the maximum radius, and no line of one is across the road from, or names another
-street than, any line of the other. A repair by number isn't one of a case's lines.
+Two cases *may share a stop* if their most precise locations are no farther apart than their two
+uncertainties plus the tolerance, and no line of one is across the road from, or names another street
+than, any line of the other. A repair by number isn't one of a case's lines. They're *neighbors* if the
+same holds with the maximum radius in place of the tolerance.
+
+**Within that distance, a stop may still hold two holes.** It shows one position, and closing all of
+its numbers takes both off the list.
 
 The open cases are taken from the most precise to the least, and the lower number first in a tie. Each
-joins the nearest stop where it's a neighbor of every case, or the one started first in a tie. If
+joins the nearest stop that it may share with every case there, or the one started first in a tie. If
 there's none, it starts a stop, at its own most precise location.
 
 | Field | Meaning |
@@ -200,7 +204,8 @@ Proved of stamping:
 
 Proved of the work list:
 - Every open case is in exactly one stop, and no other case is in any.
-- Every two cases in a stop are neighbors, and no stop has lines from opposite sides of a divided road.
+- Every two cases in a stop [may share one](#the-work-list), and no stop has lines from opposite sides
+  of a divided road.
 - A stop's `reports` counts its cases' reports since each was last closed.
 - A case is passed by, and a stop has its status, exactly as [described above](#the-work-list).
 - Once a line is refused, no list is written, and the run fails. If writing the list fails, so does

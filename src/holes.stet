@@ -118,10 +118,22 @@ pub fn Hole.location(self) -> Position {
   Position { point: @best_point, uncertainty: @uncertainty }
 }
 
+pub fn Hole.may_share_a_stop_with(self, other: Hole, reach: Reach) -> Bool {
+  claim result == rules.may_share_a_stop(@sightings, other.sightings, reach)
+
+  @is_close_to(other, reach.tolerance)
+}
+
 pub fn Hole.is_neighbor_of(self, other: Hole, max_radius: Length) -> Bool {
   claim result == are_neighbors(@sightings, other.sightings, max_radius)
 
-  @could_be_at(other.location(), max_radius)
+  @is_close_to(other, max_radius)
+}
+
+fn Hole.is_close_to(self, other: Hole, margin: Length) -> Bool {
+  claim result == rules.are_close(@sightings, other.sightings, margin)
+
+  @could_be_at(other.location(), margin)
     and not other.sides.any(side => @is_across_from(side))
     and not other.names.any(name => @is_on_another_street_than(name))
 }

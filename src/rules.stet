@@ -115,6 +115,6 @@ pub spec fn are_close(ours: [Sighting], theirs: [Sighting], margin: Int) -> Bool
     }
 }
 
-pub proof fn neighbors_are_mutual(ours: [Sighting], theirs: [Sighting], max_radius: Int) {
-  claim if are_neighbors(ours, theirs, max_radius) { are_neighbors(theirs, ours, max_radius) }
+pub proof fn sharing_a_stop_is_mutual(ours: [Sighting], theirs: [Sighting], reach: Reach) {
+  claim if may_share_a_stop(ours, theirs, reach) { may_share_a_stop(theirs, ours, reach) }
 }

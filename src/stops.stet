@@ -1,19 +1,18 @@
 // Groups the open cases that could be one hole, so that a crew goes there once.
 import ./cases { Case, is_open }
-import ./geo { Length }
-import ./holes { Hole }
+import ./holes { Hole, Reach }
 import ./places { Place, PlaceSet }
-import ./rules { are_neighbors, squared_gap }
+import ./rules { may_share_a_stop, squared_gap }
 
 // The numbers of a stop's cases, in the order that they entered it.
 pub type Stop = List<Int> where it.size > 0
 
-pub fn plan(cases: Map<Int, Case>, max_radius: Length) -> List<Stop> {
+pub fn plan(cases: Map<Int, Case>, reach: Reach) -> List<Stop> {
   claim every number: Int {
     times_listed(number, result) == if is_open(cases, number) { 1 } else { 0 }
   }
 
-  claim every stop in result { are_open_neighbors(stop, cases, max_radius) }
+  claim every stop in result { is_valid_stop(stop, cases, reach) }
 
   numbers = open_cases_by_precision(cases)
   var stops = List<Stop>(), locations = PlaceSet()
@@ -22,15 +21,15 @@ pub fn plan(cases: Map<Int, Case>, max_radius: Length) -> List<Stop> {
       times_listed(other, stops) == numbers[..done].count_of(other)
     }
 
-    invariant every stop in stops { are_open_neighbors(stop, cases, max_radius) }
+    invariant every stop in stops { is_valid_stop(stop, cases, reach) }
     invariant are_locations_of(locations, stops, cases)
 
     hole = cases[number].hole
-    if find_stop_for(hole, stops, locations, cases, max_radius) is some(at) {
+    if find_stop_for(hole, stops, locations, cases, reach) is some(at) {
       prove every other in stops[at] {
-        are_neighbors(cases[other].hole.sightings, hole.sightings, max_radius)
+        may_share_a_stop(cases[other].hole.sightings, hole.sightings, reach)
       } by {
-        rules.neighbors_are_mutual(hole.sightings, cases[other].hole.sightings, max_radius)
+        rules.sharing_a_stop_is_mutual(hole.sightings, cases[other].hole.sightings, reach)
       }
 
       stops[at].push(number)
@@ -63,17 +62,17 @@ fn find_stop_for(
   stops: [Stop],
   locations: PlaceSet,
   cases: Map<Int, Case>,
-  max_radius: Length,
+  reach: Reach,
 ) -> Int? {
-  proved require every stop in stops { are_open_neighbors(stop, cases, max_radius) }
+  proved require every stop in stops { is_valid_stop(stop, cases, reach) }
   proved require are_locations_of(locations, stops, cases)
   claim if result is some(at) {
-    0 <= at < stops.size and may_join(hole, stops[at], cases, max_radius)
+    0 <= at < stops.size and may_join(hole, stops[at], cases, reach)
   }
 
   // If the hole may join any stop, it gets the nearest, or the one started first in a tie.
   claim every other, stop in stops {
-    if may_join(hole, stop, cases, max_radius) {
+    if may_join(hole, stop, cases, reach) {
       result is some(at)
         and (squared_gap(hole.best_point, cases[stops[at][0]].hole.best_point), at)
           <= (squared_gap(hole.best_point, cases[stop[0]].hole.best_point), other)
@@ -84,13 +83,13 @@ fn find_stop_for(
     locations.has(Place { number: at, position: cases[stop[0]].hole.location() })
   }
 
-  choices = locations.near(hole.location(), max_radius).filter(place => {
-    stops[place.number].all(other => hole.is_neighbor_of(cases[other].hole, max_radius))
+  choices = locations.near(hole.location(), reach.tolerance).filter(place => {
+    stops[place.number].all(other => hole.may_share_a_stop_with(cases[other].hole, reach))
   })
 
   // The search misses no stop that the hole may join.
   prove every at, stop in stops {
-    if may_join(hole, stop, cases, max_radius) {
+    if may_join(hole, stop, cases, reach) {
       choices.has(Place { number: at, position: cases[stop[0]].hole.location() })
     }
   }
@@ -110,18 +109,17 @@ pub spec fn times_listed(number: Int, stops: [Stop]) -> Int {
   stops.sum(stop => stop.count_of(number))
 }
 
-pub spec fn are_open_neighbors(stop: [Int], cases: Map<Int, Case>, max_radius: Int) -> Bool {
+pub spec fn is_valid_stop(stop: [Int], cases: Map<Int, Case>, reach: Reach) -> Bool {
   (every number in stop { is_open(cases, number) }) and every a in stop {
     every b in stop {
-      a == b or are_neighbors(cases[a].hole.sightings, cases[b].hole.sightings, max_radius)
+      a == b or may_share_a_stop(cases[a].hole.sightings, cases[b].hole.sightings, reach)
     }
   }
 }
 
-spec fn may_join(hole: Hole, stop: [Int], cases: Map<Int, Case>, max_radius: Int) -> Bool {
+spec fn may_join(hole: Hole, stop: [Int], cases: Map<Int, Case>, reach: Reach) -> Bool {
   every number in stop {
-    cases.get(number) is some(case)
-      and are_neighbors(hole.sightings, case.hole.sightings, max_radius)
+    cases.get(number) is some(case) and may_share_a_stop(hole.sightings, case.hole.sightings, reach)
   }
 }
 

@@ -8,7 +8,7 @@ fn stops_for(sightings: [Sighting], closed: Int? = none) -> List<Stop> {
     by_number[index + 1] = Case { hole: Hole(sighting), is_open: index + 1 != closed }
   }
 
-  plan(by_number, usual_reach.max_radius)
+  plan(by_number, usual_reach)
 }
 
 test "the most precise case starts a stop, or the lower number in a tie" {
@@ -19,8 +19,13 @@ test "a closed case is in no stop" {
   expect stops_for([seen_at(70, 80), seen_at(0, 5)], closed: 2) == [[1]]
 }
 
-test "a case has to be a neighbor of every case in its stop" {
-  expect stops_for([seen_at(0, 0), seen_at(40, 0), seen_at(-11, 0)]) == [[1, 2], [3]]
+test "two cases in a stop may be apart by their uncertainties and the tolerance" {
+  expect stops_for([seen_at(0, 3), seen_at(each(-15, 15), 7)]) == [[1, 2]]
+  expect stops_for([seen_at(0, 3), seen_at(each(-16, 16), 7)]) == [[1], [2]]
+}
+
+test "a case has to be close to every case in its stop" {
+  expect stops_for([seen_at(0, 0), seen_at(4, 0), seen_at(-2, 0)]) == [[1, 2], [3]]
 }
 
 test "a case with no direction doesn't bring two sides of a road into one stop" {

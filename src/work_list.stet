@@ -41,7 +41,8 @@ fn listings(backlog: Backlog) -> List<Listing> {
   claim every listing in result { is_on_one_side(listing.row.cases, backlog) }
   claim every listing in result { sums_up_its_cases(listing.row, backlog) }
 
-  planned = stops.plan(backlog.book.cases, backlog.book.reach.max_radius)
+  planned = stops.plan(backlog.book.cases, backlog.book.reach)
+  prove every stop in planned { could_be_one_hole(stop, backlog) }
   prove every stop in planned { is_on_one_side(stop, backlog) }
   described = planned.map(stop => describe(stop, backlog))
   prove every number: Int {
@@ -49,6 +50,7 @@ fn listings(backlog: Backlog) -> List<Listing> {
       == stops.times_listed(number, planned)
   }
 
+  prove every listing in described { could_be_one_hole(listing.row.cases, backlog) }
   prove every listing in described { is_on_one_side(listing.row.cases, backlog) }
   prove every listing in described { sums_up_its_cases(listing.row, backlog) }
   described.sorted_by(

@@ -56,14 +56,30 @@ test "a spare case shares a stop, but not across the road or with another street
   ])
 }
 
-test "a chain of neighbors isn't one stop, and a case takes the nearest" with scenarios {
-  log = [
+fn chain_of_holes() -> List<Text> {
+  [
     report("01-01", `"lat":45,"lon":-93.26,"uncertainty":0`),
     report("01-02", `"lat":45.0002,"lon":-93.26,"uncertainty":0`),
     report("01-03", `"lat":45.0004,"lon":-93.26,"uncertainty":0`),
     report("01-04", `"lat":45.00031,"lon":-93.26,"uncertainty":4.5`),
   ]
-  expect_list("--max-radius 35", log, [
+}
+
+test "precise holes within the maximum radius each have a stop" with scenarios {
+  expect_list("--max-radius 35", chain_of_holes(), [
+    `{"cases":[1],"lat":45,"lon":-93.26,"uncertainty":0,"street":null,"direction":null,`
+      + `"reports":1,"since":"2027-01-01T08:00:00Z","status":"open"}`,
+    `{"cases":[2],"lat":45.0002,"lon":-93.26,"uncertainty":0,"street":null,"direction":null,`
+      + `"reports":1,"since":"2027-01-02T08:00:00Z","status":"open"}`,
+    `{"cases":[3],"lat":45.0004,"lon":-93.26,"uncertainty":0,"street":null,"direction":null,`
+      + `"reports":1,"since":"2027-01-03T08:00:00Z","status":"open"}`,
+    `{"cases":[4],"lat":45.00031,"lon":-93.26,"uncertainty":5,"street":null,"direction":null,`
+      + `"reports":1,"since":"2027-01-04T08:00:00Z","status":"open"}`,
+  ])
+}
+
+test "a chain of cases isn't one stop, and a case takes the nearest" with scenarios {
+  expect_list("--max-radius 5 --tolerance 35", chain_of_holes(), [
     `{"cases":[1,2],"lat":45,"lon":-93.26,"uncertainty":0,"street":null,"direction":null,`
       + `"reports":2,"since":"2027-01-01T08:00:00Z","status":"open"}`,
     `{"cases":[3,4],"lat":45.0004,"lon":-93.26,"uncertainty":0,"street":null,"direction":null,`
@@ -103,16 +119,31 @@ test "a case that a repair passed by may be repaired, even once that's forgotten
   ])
 }
 
-test "a stop is open unless every one of its cases was passed by" with scenarios {
-  log = [
+// A northbound repair passes by case 1, but not case 3, which is southbound at this latitude.
+fn repair_across_from(latitude: Str) -> List<Text> {
+  [
     report("01-01", `"lat":45.0007,"lon":-93.26,"uncertainty":80`),
     report("01-02", `"lat":45,"lon":-93.26,"uncertainty":5`),
-    report("01-02", `"lat":44.9997,"lon":-93.26,"uncertainty":5,"direction":"S"`),
+    report("01-02", "\"lat\":{latitude}," + `"lon":-93.26,"uncertainty":5,"direction":"S"`),
     repair("01-03", `"lat":45,"lon":-93.26,"uncertainty":3,"direction":"N"`),
     report("03-01", `"lat":45.01,"lon":-93.26`),
   ]
-  expect_list("", log, [
-    `{"cases":[1,3],"lat":44.9997,"lon":-93.26,"uncertainty":5,"street":null,"direction":"S",`
+}
+
+test "a repair doesn't pass by a stop across the road" with scenarios {
+  expect_list("", repair_across_from("44.9997"), [
+    `{"cases":[3],"lat":44.9997,"lon":-93.26,"uncertainty":5,"street":null,"direction":"S",`
+      + `"reports":1,"since":"2027-01-02T08:00:00Z","status":"open"}`,
+    `{"cases":[4],"lat":45.01,"lon":-93.26,"uncertainty":10,"street":null,"direction":null,`
+      + `"reports":1,"since":"2027-03-01T08:00:00Z","status":"open"}`,
+    `{"cases":[1],"lat":45.0007,"lon":-93.26,"uncertainty":80,"street":null,"direction":null,`
+      + `"reports":1,"since":"2027-01-01T08:00:00Z","status":"maybe_repaired"}`,
+  ])
+}
+
+test "a stop is open unless every one of its cases was passed by" with scenarios {
+  expect_list("", repair_across_from("45.0013"), [
+    `{"cases":[1,3],"lat":45.0013,"lon":-93.26,"uncertainty":5,"street":null,"direction":"S",`
       + `"reports":2,"since":"2027-01-01T08:00:00Z","status":"open"}`,
     `{"cases":[4],"lat":45.01,"lon":-93.26,"uncertainty":10,"street":null,"direction":null,`
       + `"reports":1,"since":"2027-03-01T08:00:00Z","status":"open"}`,
