@@ -240,3 +240,44 @@ test "cases share a stop within their uncertainties plus the tolerance" with sce
     stop_at("45.01", 0, [6]),
   ])
 }
+
+test "repairing a very vague case doesn't pass by a hole kilometers away" with scenarios {
+  log = [
+    report_at("45", `,"uncertainty":5`),
+    report_at("45.02", `,"uncertainty":5000`),
+    report_at("45.02135", `,"uncertainty":5`),
+    report_at("45.01856", `,"uncertainty":5`),
+    repair("01-05", `"lat":45.02,"lon":-93,"uncertainty":3,"case":2`),
+  ]
+  expect_list("", log, [
+    stop_at("45", 5, [1]),
+    stop_at("45.01856", 5, [4]),
+    stop_at("45.02135", 5, [3], status: "maybe_repaired"),
+  ])
+}
+
+test "neither a very vague repair nor a very vague open case reaches a kilometer" with scenarios {
+  log = [
+    report_at("45"),
+    report_at("45.02", `,"uncertainty":5000`),
+    report_at("45.03"),
+    repair("01-05", `"lat":45.01,"lon":-93,"uncertainty":5000`),
+    repair("01-06", `"case":3`),
+  ]
+  expect_list("", log, [stop_at("45", 10, [1]), stop_at("45.02", 5000, [2])])
+}
+
+test "a stop doesn't take the street of a very vague report kilometers away" with scenarios {
+  on_elm = `"street":"Elm St","direction":"S"`
+  log = [
+    report_at("45", `,"uncertainty":3`),
+    report_at("45.02", ",\"uncertainty\":3000,{on_elm}"),
+    report_at("45.00095", `,"uncertainty":3000`),
+    report_at("44.999", `,"uncertainty":3000`),
+  ]
+  expect_list("", log, [
+    stop_at("45", 3, [1, 3]),
+    stop_at("45.02", 3000, [2]).replace(`"street":null,"direction":null`, on_elm),
+    stop_at("44.999", 3000, [4]),
+  ])
+}
