@@ -77,6 +77,7 @@ pub fn Backlog.report(edit self, sighting: Sighting, wording: Wording, quoted_ca
 
 pub fn Backlog.repair_at(edit self, sighting: Sighting, wording: Wording) {
   claim any Casebook.repair_at(_, _) returned stamp { follows_repair(old self, self, stamp) }
+  claim every Casebook.repair_at(_, _) returned stamp { stays_local(old self, self, stamp.number) }
 
   number = @book.repair_at(sighting).number
   update_address(edit @addresses, number, sighting, wording)
@@ -88,6 +89,8 @@ pub fn Backlog.repair_of(edit self, number: Int, position: Position?) {
   claim if succeeds {
     any Casebook.repair_of(_, _, _) returned stamp { follows_repair(old self, self, stamp) }
   }
+
+  claim stays_local(old self, self, number)
 
   if @book.repair_of(number, position).status != :closed { return }
   @waiting.swap_remove(number)
@@ -212,6 +215,17 @@ pub spec fn follows_repair(before: Backlog, after: Backlog, stamp: Stamp) -> Boo
         is_closed and after.waiting.has(number) and is_neighbor(stamp.number, number, after.book)
       identical(after.waiting.get(number), before.waiting.get(number))
         and after.is_passed_by(number) == (before.is_passed_by(number) or is_passed_now)
+    }
+  }
+}
+
+// No case is so vague that a repair can pass by a hole in another district.
+pub spec fn stays_local(before: Backlog, after: Backlog, repaired: Int) -> Bool {
+  every number: Int {
+    if after.is_passed_by(number) and not before.is_passed_by(number) {
+      after.book.cases.get(repaired) is some(a)
+        and after.book.cases.get(number) is some(b)
+        and rules.lie_within(5 * after.book.reach.max_radius, a.hole.sightings, b.hole.sightings)
     }
   }
 }

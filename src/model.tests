@@ -222,7 +222,7 @@ fn Model.best(self, number: Int) -> Line { @histories[number - 1].most_precise()
 fn Model.numbers(self) -> List<Int> { List.filled_by(@histories.size, index => index + 1) }
 
 fn Model.are_close(self, a: Int, b: Int, margin: Int) -> Bool {
-  limit = @best(a).uncertainty + @best(b).uncertainty + margin
+  limit = [a, b].sum(number => min(@best(number).uncertainty, 2 * @reach.max_radius)) + margin
   (ours, theirs) = (@histories[a - 1].sightings, @histories[b - 1].sightings)
   squared_gap(@best(a), @best(b)) <= square(limit)
     and not ours.any(one => theirs.any(other => contradict(one, other)))

@@ -115,6 +115,12 @@ pub spec fn are_close(ours: [Sighting], theirs: [Sighting], margin: Int) -> Bool
     }
 }
 
+// However vague they are, these cases' most precise locations are no farther apart than this.
+pub spec fn lie_within(radius: Int, ours: [Sighting], theirs: [Sighting]) -> Bool {
+  if ours.size == 0 or theirs.size == 0 { return false }
+  are_within(radius, ours[most_precise_index(ours)].point, theirs[most_precise_index(theirs)].point)
+}
+
 pub proof fn sharing_a_stop_is_mutual(ours: [Sighting], theirs: [Sighting], reach: Reach) {
   claim if may_share_a_stop(ours, theirs, reach) { may_share_a_stop(theirs, ours, reach) }
 }

@@ -38,6 +38,9 @@ fn listings(backlog: Backlog) -> List<Listing> {
 
   // A crew closes all of a stop's numbers, so a second hole among them would be lost.
   claim every listing in result { could_be_one_hole(listing.row.cases, backlog) }
+
+  // No report is so vague that it can lend its street to a stop in another district.
+  claim every listing in result { is_local(listing.row.cases, backlog) }
   claim every listing in result { is_on_one_side(listing.row.cases, backlog) }
   claim every listing in result { sums_up_its_cases(listing.row, backlog) }
 
@@ -106,6 +109,16 @@ spec fn could_be_one_hole(numbers: [Int], backlog: Backlog) -> Bool {
   (every number in numbers { 1 <= number <= history.size }) and every one in numbers {
     every other in numbers {
       one == other or may_share_a_stop(history[one - 1], history[other - 1], backlog.book.reach)
+    }
+  }
+}
+
+spec fn is_local(numbers: [Int], backlog: Backlog) -> Bool {
+  history = backlog.book.history
+  widest = 4 * backlog.book.reach.max_radius + backlog.book.reach.tolerance
+  (every number in numbers { 1 <= number <= history.size }) and every one in numbers {
+    every other in numbers {
+      rules.lie_within(widest, history[one - 1], history[other - 1])
     }
   }
 }
