@@ -30,6 +30,8 @@
 12. A stop never has lines from opposite sides of a divided road.
 13. A work list counts every waiting report exactly once.
 14. No two cases in a stop are farther apart than their two uncertainties plus the tolerance.
+15. In sharing a stop and in passing by, a case's uncertainty counts as at most twice the maximum
+    radius. So no line, however vague, reaches across a district.
 
 ## Other rules
 - Blank lines are dropped, and so are byte-order marks at the start of any line and whitespace at

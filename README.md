@@ -134,17 +134,21 @@ END
 **A `maybe_repaired` stop is a guess, and stays listed until its cases are closed.** Once someone has
 seen that the hole is gone, add a repair by number to the log for each of them.
 
-**One very vague repair can turn a whole district's stops to `maybe_repaired`.** If it's uncertain by
-kilometers, has no street or direction and fits no case, it passes by every open case in that range.
-So have crews give a case number or a precise position.
-
 Two cases *may share a stop* if their most precise locations are no farther apart than their two
 uncertainties plus the tolerance, and no line of one is across the road from, or names another street
 than, any line of the other. A repair by number isn't one of a case's lines. They're *neighbors* if the
 same holds with the maximum radius in place of the tolerance.
 
-**Within that distance, a stop may still hold two holes.** It shows one position, and closing all of
-its numbers takes both off the list.
+In both distances, each case's uncertainty counts as at most twice the maximum radius, whether it's
+open or repaired. So by default, a stop's cases are never more than 205 m apart, and a repair passes by
+nothing more than 250 m from its case. Everything else uses the whole uncertainty, including all of
+stamping.
+
+**Within these distances, a stop may still hold two holes.** It shows one position, perhaps with the
+other hole's street, and closing all of its numbers takes both off the list.
+
+**A very vague report may keep a spare stop until it's closed by number,** since its hole may be
+farther away than these distances reach.
 
 The open cases are taken from the most precise to the least, and the lower number first in a tie. Each
 joins the nearest stop that it may share with every case there, or the one started first in a tie. If
@@ -206,6 +210,8 @@ Proved of the work list:
 - Every open case is in exactly one stop, and no other case is in any.
 - Every two cases in a stop [may share one](#the-work-list), and no stop has lines from opposite sides
   of a divided road.
+- However vague the lines, a stop's cases are within four times the maximum radius plus the tolerance
+  of each other, and a repair passes by no case that's over five times that radius from its own.
 - A stop's `reports` counts its cases' reports since each was last closed.
 - A case is passed by, and a stop has its status, exactly as [described above](#the-work-list).
 - Once a line is refused, no list is written, and the run fails. If writing the list fails, so does

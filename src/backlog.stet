@@ -72,7 +72,7 @@ pub fn Backlog.report(edit self, sighting: Sighting, wording: Wording, quoted_ca
   waiting.reports += 1
   if status == :possible_failed_patch { waiting.has_failed_patch = true }
   @reports_seen += 1
-  @unvisited.put(number, @book.cases[number].hole.location())
+  @unvisited.put(number, @book.cases[number].hole.capped_location(@book.reach.max_radius))
 }
 
 pub fn Backlog.repair_at(edit self, sighting: Sighting, wording: Wording) {
@@ -120,7 +120,7 @@ fn visit(edit unvisited: PlaceMap, repaired: Int, book: Casebook) {
   unvisited.remove(repaired)
   hole = book.cases[repaired].hole
   max_radius = book.reach.max_radius
-  neighbors = unvisited.places.near(hole.location(), max_radius)
+  neighbors = unvisited.places.near(hole.capped_location(max_radius), max_radius)
     .map(place => place.number)
     .filter(number => hole.is_neighbor_of(book.cases[number].hole, max_radius))
   prove every number, position in unvisited.positions {
@@ -176,7 +176,8 @@ fn update_address(
 // The rest are terms for the claims above.
 
 spec fn is_located_at(position: Position, number: Int, book: Casebook) -> Bool {
-  book.cases.get(number) is some(case) and case.hole.location() == position
+  book.cases.get(number) is some(case)
+    and case.hole.capped_location(book.reach.max_radius) == position
 }
 
 spec fn is_neighbor(one: Int, other: Int, book: Casebook) -> Bool {

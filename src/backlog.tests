@@ -61,10 +61,10 @@ test "the addresses of forgotten cases don't pile up" {
 }
 
 test "a repair passes by a case, even if its own was never reported or is closed already" {
-  var backlog = backlog_of([seen_at(2000, 3000)])
+  var backlog = backlog_of([seen_at(150, 3000)])
   backlog.repair_at(seen_at(0), worded(2))
   expect backlog.is_passed_by(1)
-  backlog.report(seen_at(2000, 3000), worded(3))
+  backlog.report(seen_at(150, 3000), worded(3))
   expect not backlog.is_passed_by(1)
   backlog.repair_of(2, none)
   backlog.report(seen_at(0), worded(5))

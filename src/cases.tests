@@ -112,6 +112,13 @@ test "a repair by number is measured from the most precise location, and doesn't
   expect book.report(seen_at(-23, 1)) == Stamp { number: 2, status: :new }
 }
 
+test "a repair by number is allowed the whole of both uncertainties" {
+  var book = new_book()
+  _ = book.report(seen_at(0, 5000))
+  expect book.repair_of(1, worked_at(8051, 3000)).status == :too_far
+  expect book.repair_of(1, worked_at(8050, 3000)).status == :closed
+}
+
 test "a report joins the case that it quotes, though another is nearer or none fits" {
   var book = new_book()
   for position in [0, 40] { _ = book.report(seen_at(position, 1)) }

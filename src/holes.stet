@@ -118,22 +118,29 @@ pub fn Hole.location(self) -> Position {
   Position { point: @best_point, uncertainty: @uncertainty }
 }
 
+// The work list measures from this, or one very vague case would be close to a whole district.
+pub fn Hole.capped_location(self, max_radius: Length) -> Position {
+  Position { point: @best_point, uncertainty: min(@uncertainty, 2 * max_radius) }
+}
+
 pub fn Hole.may_share_a_stop_with(self, other: Hole, reach: Reach) -> Bool {
   claim result == rules.may_share_a_stop(@sightings, other.sightings, reach)
 
-  @is_close_to(other, reach.tolerance)
+  @is_close_to(other, reach.tolerance, reach.max_radius)
 }
 
 pub fn Hole.is_neighbor_of(self, other: Hole, max_radius: Length) -> Bool {
   claim result == are_neighbors(@sightings, other.sightings, max_radius)
 
-  @is_close_to(other, max_radius)
+  @is_close_to(other, margin: max_radius, max_radius: max_radius)
 }
 
-fn Hole.is_close_to(self, other: Hole, margin: Length) -> Bool {
-  claim result == rules.are_close(@sightings, other.sightings, margin)
+fn Hole.is_close_to(self, other: Hole, margin: Length, max_radius: Length) -> Bool {
+  claim result == rules.are_close(@sightings, other.sightings, margin, max_radius)
 
-  @could_be_at(other.location(), margin)
+  ours = @capped_location(max_radius)
+  theirs = other.capped_location(max_radius)
+  theirs.point.is_within(ours.uncertainty + theirs.uncertainty + margin, ours.point)
     and not other.sides.any(side => @is_across_from(side))
     and not other.names.any(name => @is_on_another_street_than(name))
 }

@@ -78,6 +78,11 @@ test "neighbors' most precise locations may be apart by their uncertainties and 
   expect not make_neighbors(pinned_down, [seen_at(each(-61, 61), 7)])
 }
 
+test "between neighbors, each uncertainty counts as at most twice the radius" {
+  expect make_neighbors([seen_at(0, 900)], [seen_at(250, 900)])
+  expect not make_neighbors([seen_at(0, 900)], [each(seen_at(251, 900), seen_at(158, 7))])
+}
+
 test "any line across the road or on another street keeps two holes from being neighbors" {
   plain = seen_at(0, street: "Main St", going: :northeast)
   ours = [plain, seen_at(0, street: "N Main St", going: :north)]

@@ -1,5 +1,5 @@
 // Finds the uncertain places that could be near another, without looking at most of them. A grid
-// won't do, since one place that's uncertain by kilometers would set the size of every cell.
+// won't do, since the vaguest place that the options allow would set the size of every cell.
 import ./boxes { Bounds, Cube, Width, cube_at, widest_cube }
 import ./geo { Length }
 import ./holes { Position }

@@ -95,24 +95,24 @@ pub spec fn is_too_far(sightings: [Sighting], repair: Position, max_radius: Int)
 
 // Whether the cases that have these two lists of lines could be one hole.
 pub spec fn may_share_a_stop(ours: [Sighting], theirs: [Sighting], reach: Reach) -> Bool {
-  are_close(ours, theirs, reach.tolerance)
+  are_close(ours, theirs, reach.tolerance, reach.max_radius)
 }
 
 // Whether a crew that repairs one of these cases passes by the other.
 pub spec fn are_neighbors(ours: [Sighting], theirs: [Sighting], max_radius: Int) -> Bool {
-  are_close(ours, theirs, max_radius)
+  are_close(ours, theirs, margin: max_radius, max_radius: max_radius)
 }
 
-pub spec fn are_close(ours: [Sighting], theirs: [Sighting], margin: Int) -> Bool {
+pub spec fn are_close(ours: [Sighting], theirs: [Sighting], margin: Int, max_radius: Int) -> Bool {
   if ours.size == 0 or theirs.size == 0 { return false }
   one = ours[most_precise_index(ours)]
   other = theirs[most_precise_index(theirs)]
-  are_within(one.uncertainty + other.uncertainty + margin, other.point, one.point)
-    and every a in ours {
-      every b in theirs {
-        not are_on_opposite_sides(a, b) and not are_on_different_streets(a, b)
-      }
+  uncertainties = min(one.uncertainty, 2 * max_radius) + min(other.uncertainty, 2 * max_radius)
+  are_within(uncertainties + margin, other.point, one.point) and every a in ours {
+    every b in theirs {
+      not are_on_opposite_sides(a, b) and not are_on_different_streets(a, b)
     }
+  }
 }
 
 // However vague they are, these cases' most precise locations are no farther apart than this.

@@ -22,7 +22,7 @@ pub fn plan(cases: Map<Int, Case>, reach: Reach) -> List<Stop> {
     }
 
     invariant every stop in stops { is_valid_stop(stop, cases, reach) }
-    invariant are_locations_of(locations, stops, cases)
+    invariant are_locations_of(locations, stops, cases, reach)
 
     hole = cases[number].hole
     if find_stop_for(hole, stops, locations, cases, reach) is some(at) {
@@ -34,7 +34,7 @@ pub fn plan(cases: Map<Int, Case>, reach: Reach) -> List<Stop> {
 
       stops[at].push(number)
     } else {
-      locations.add(Place { number: stops.size, position: hole.location() })
+      locations.add(Place { number: stops.size, position: hole.capped_location(reach.max_radius) })
       stops.push([number])
     }
   }
@@ -65,7 +65,7 @@ fn find_stop_for(
   reach: Reach,
 ) -> Int? {
   proved require every stop in stops { is_valid_stop(stop, cases, reach) }
-  proved require are_locations_of(locations, stops, cases)
+  proved require are_locations_of(locations, stops, cases, reach)
   claim if result is some(at) {
     0 <= at < stops.size and may_join(hole, stops[at], cases, reach)
   }
@@ -80,17 +80,24 @@ fn find_stop_for(
   }
 
   prove every at, stop in stops {
-    locations.has(Place { number: at, position: cases[stop[0]].hole.location() })
+    locations.has(Place {
+      number: at,
+      position: cases[stop[0]].hole.capped_location(reach.max_radius),
+    })
   }
 
-  choices = locations.near(hole.location(), reach.tolerance).filter(place => {
-    stops[place.number].all(other => hole.may_share_a_stop_with(cases[other].hole, reach))
-  })
+  choices = locations.near(hole.capped_location(reach.max_radius), reach.tolerance)
+    .filter(place => {
+      stops[place.number].all(other => hole.may_share_a_stop_with(cases[other].hole, reach))
+    })
 
   // The search misses no stop that the hole may join.
   prove every at, stop in stops {
     if may_join(hole, stop, cases, reach) {
-      choices.has(Place { number: at, position: cases[stop[0]].hole.location() })
+      choices.has(Place {
+        number: at,
+        position: cases[stop[0]].hole.capped_location(reach.max_radius),
+      })
     }
   }
 
@@ -123,12 +130,17 @@ spec fn may_join(hole: Hole, stop: [Int], cases: Map<Int, Case>, reach: Reach) -
   }
 }
 
-// Each stop has one place, which is its first case's location, and is numbered by the stop's index.
-spec fn are_locations_of(locations: PlaceSet, stops: [Stop], cases: Map<Int, Case>) -> Bool {
+// Each stop has one place, which is its first case's capped location, under the stop's index.
+spec fn are_locations_of(
+  locations: PlaceSet,
+  stops: [Stop],
+  cases: Map<Int, Case>,
+  reach: Reach,
+) -> Bool {
   every place: Place {
     locations.has(place)
       == (stops.get(place.number) is some(stop)
         and cases.get(stop[0]) is some(first)
-        and first.hole.location() == place.position)
+        and first.hole.capped_location(reach.max_radius) == place.position)
   }
 }

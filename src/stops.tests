@@ -24,6 +24,15 @@ test "two cases in a stop may be apart by their uncertainties and the tolerance"
   expect stops_for([seen_at(0, 3), seen_at(each(-16, 16), 7)]) == [[1], [2]]
 }
 
+test "an uncertainty counts as at most twice the maximum radius" {
+  expect stops_for([seen_at(0, 3000), seen_at(205, each(100, 101, 3000))]).size == 1
+  expect stops_for([seen_at(0, 3000), seen_at(206, each(100, 101, 3000))]).size == 2
+}
+
+test "the whole uncertainty decides which case starts a stop" {
+  expect stops_for([seen_at(0, 3000), seen_at(90, 2000)]) == [[2, 1]]
+}
+
 test "a case has to be close to every case in its stop" {
   expect stops_for([seen_at(0, 0), seen_at(4, 0), seen_at(-2, 0)]) == [[1, 2], [3]]
 }
@@ -41,6 +50,6 @@ test "a case takes the nearest stop, or the one started first in a tie" {
 
 test "a nearer stop on another street is passed over" {
   on_oak = seen_at(0, 3000, street: "Oak")
-  expect stops_for([seen_at(0, street: "Main"), seen_at(2000, street: "Oak"), on_oak])
+  expect stops_for([seen_at(0, street: "Main"), seen_at(110, street: "Oak"), on_oak])
     == [[1], [2, 3]]
 }

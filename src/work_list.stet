@@ -54,6 +54,10 @@ fn listings(backlog: Backlog) -> List<Listing> {
   }
 
   prove every listing in described { could_be_one_hole(listing.row.cases, backlog) }
+  prove every listing in described { is_local(listing.row.cases, backlog) } by {
+    one_hole_is_local(listing.row.cases, backlog)
+  }
+
   prove every listing in described { is_on_one_side(listing.row.cases, backlog) }
   prove every listing in described { sums_up_its_cases(listing.row, backlog) }
   described.sorted_by(
@@ -118,9 +122,13 @@ spec fn is_local(numbers: [Int], backlog: Backlog) -> Bool {
   widest = 4 * backlog.book.reach.max_radius + backlog.book.reach.tolerance
   (every number in numbers { 1 <= number <= history.size }) and every one in numbers {
     every other in numbers {
-      rules.lie_within(widest, history[one - 1], history[other - 1])
+      one == other or rules.lie_within(widest, history[one - 1], history[other - 1])
     }
   }
+}
+
+proof fn one_hole_is_local(numbers: [Int], backlog: Backlog) {
+  claim if could_be_one_hole(numbers, backlog) { is_local(numbers, backlog) }
 }
 
 // No two of the lines that were stamped with these numbers are across the road from each other.

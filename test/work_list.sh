@@ -23,7 +23,6 @@ BEGIN {
     seen[number] = place(number * 999, 0.0006) \
       ",\"uncertainty\":40000,\"street\":null,\"direction\":\"W\""
     line("report", 1, seen[number])
-    vague_cases = vague_cases (number > 1 ? "," : "") number
   }
   last = vague + holes
   for (number = vague + 1; number <= last; number++) {
@@ -38,7 +37,7 @@ BEGIN {
   for (number = vague + 1; number <= last; number++) {
     stop(number, seen[number], 2, 19, "possible_failed_patch")
   }
-  stop(vague_cases, seen[1], vague, 1, "open")
+  for (number = 1; number <= vague; number++) stop(number, seen[number], 1, 1, "open")
 }'
 
 timeout 45 "$PROGRAM" --work-list in > out
