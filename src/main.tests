@@ -187,6 +187,24 @@ test "a repair that's too far away doesn't restart the recent period" with scena
   ])
 }
 
+fn repair_of(day: Int, number: Str) -> Text {
+  "\{\"type\":\"repair\",\"time\":\"2027-01-{day.zero_pad(2)}T08:00:00Z\",\"case\":{number}}"
+}
+
+test "a repair of a number that was never given changes nothing, and the run goes on"
+    with scenarios {
+  expect_stamps("", [
+    (report(4, 0), 1, "new"),
+    (repair_of(5, "2"), 2, "no_such_case"),
+    (line_for("repair", 5, 0, `,"case":0`), 0, "no_such_case"),
+    (repair_of(5, "-1"), -1, "no_such_case"),
+    (report(6, 1111), 2, "new"),
+    (report(7, 1111), 2, "repeat"),
+    (report(7, 0), 1, "repeat"),
+    (repair_of(8, "2"), 2, "closed"),
+  ])
+}
+
 test "it reads a file or standard input, and skips blank lines" with scenarios {
   stamped = CommandResult { stdout: with_stamp(report(1, 0), 1, "new") }
   with_tool(() => {

@@ -281,3 +281,15 @@ test "a stop doesn't take the street of a very vague report kilometers away" wit
     stop_at("44.999", 3000, [4]),
   ])
 }
+
+test "a repair of a number that was never given closes and passes by nothing" with scenarios {
+  log = [
+    report_at("45"),
+    repair("01-05", `"lat":45,"lon":-93,"case":2`),
+    report("01-06", `"lat":45.01,"lon":-93`),
+  ]
+  expect_list("", log, [
+    stop_at("45", 10, [1]),
+    stop_at("45.01", 10, [2]).replace("01-04", "01-06"),
+  ])
+}
