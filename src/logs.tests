@@ -197,6 +197,28 @@ test "the work list has just the cases and reports that the stamps leave open" (
   })
 }
 
+// The mistyped number may be one that the very next line is given.
+test "repairs of numbers that weren't given yet change no other stamp, and no stop" (seed: u16)
+    with scenarios {
+  log = plain_or_quoting_log(seed)
+  scenarios.run(main.main, autostart: false, () => {
+    var rng = random.new(seed), last_number = 0, mistyped = List<Text>(), expected = List<Text>()
+    for index, stamped in output_for(log) {
+      doc = json.parse(stamped)
+      number = [last_number + 1, last_number + 2, 0, -last_number, Int.max_value()][rng.below(5)]
+      place = if rng.below(2) == 0 { "" } else { `,"lat":45.001,"lon":-93,"uncertainty":500` }
+      slip = "\{\"type\":\"repair\",\"time\":\"{doc.at("time").text()}\",\"case\":{number}{place}"
+      mistyped.extend(["{slip}}", log[index]])
+      expected.extend(["{slip},\"case_status\":\"no_such_case\"}", stamped])
+      last_number = max(last_number, doc.at("case").int())
+    }
+
+    expect output_for(mistyped) == expected
+    expect run_command("--work-list {options}", input: mistyped.join("\n"))
+      == run_command("--work-list {options}", input: log.join("\n"))
+  })
+}
+
 // The most precise line of each case, and the earliest in a tie.
 fn locations_in(stamped: [Text]) -> Map<Int, Written> {
   var locations = Map<Int, Written>()

@@ -56,14 +56,7 @@ fn stamp_line(edit book: Casebook, bytes: [u8], default_uncertainty: Length) -> 
     }
   }
 
-  // A line is only refused if it can't be read, is out of order or names no case.
-  claim if fails {
-    bytes.utf8() is none
-      or (any lines.read(line, _) failed _ { line.bytes == bytes })
-      or any lines.read(line, _) returned entry {
-        line.bytes == bytes and is_out_of_place(old book, entry)
-      }
-  }
+  claim if fails { is_bad_line(bytes, old book.now) }
 
   line = bytes.utf8() else fail NotUtf8 {}
   entry = lines.read(line, default_uncertainty)
@@ -109,6 +102,10 @@ fn pass_line_on(edit book: Casebook, raw_line: [u8], default_uncertainty: Length
 }
 
 fn record_line(edit backlog: Backlog, raw_line: [u8], default_uncertainty: Length) {
+  claim if fails {
+    is_bad_line(lines.after_marks(raw_line), old backlog.book.now) or lines.read_wording failed _
+  }
+
   bytes = lines.without_marks(raw_line)
   if bytes.trim().is_empty() { return }
   line = bytes.utf8() else fail NotUtf8 {}
@@ -206,10 +203,11 @@ spec fn questions_asked() -> Int {
   Casebook.report.calls.size + Casebook.repair_at.calls.size + Casebook.repair_of.calls.size
 }
 
-// The entry is earlier than the line before it, or names a number that was never given.
-spec fn is_out_of_place(book: Casebook, entry: Entry) -> Bool {
-  entry.time < book.now
-    or (entry.event is :repair_of(number, _) and not 1 <= number <= book.history.size)
+// The line can't be read, or is earlier than the one before it. Nothing else may stop a log.
+spec fn is_bad_line(bytes: [u8], previous_time: Moment) -> Bool {
+  bytes.utf8() is none
+    or (any lines.read(line, _) failed _ { line.bytes == bytes })
+    or any lines.read(line, _) returned entry { line.bytes == bytes and entry.time < previous_time }
 }
 
 // A casebook gave this stamp when it was asked about the entry, at the entry's time.
