@@ -10,7 +10,8 @@
 
 ## Rules that must always hold
 1. A case number never changes once it's written, and is never given to another hole. Numbers are
-   kept by running the log again, so no later version may match lines differently.
+   kept by running the log again, so no later version may match lines differently. The number in a
+   `no_such_case` repair is only what the crew wrote, and hasn't been given.
 2. Reports on opposite sides of a divided road never share a case.
 3. No report is farther than the maximum radius from its case's first location, however many
    reports lie between them.
@@ -32,12 +33,15 @@
 14. No two cases in a stop are farther apart than their two uncertainties plus the tolerance.
 15. In sharing a stop and in passing by, a case's uncertainty counts as at most twice the maximum
     radius. So no line, however vague, reaches across a district.
+16. A `no_such_case` repair changes no other line's stamp, and nothing in the work list.
 
 ## Other rules
 - Blank lines are dropped, and so are byte-order marks at the start of any line and whitespace at
   its end.
 - An optional field that's null, and a blank street or direction, count as missing.
-- A direction that can't be read is a bad line, and so is a repair of a number that was never given.
+- A direction that can't be read is a bad line.
+- A repair's `case` is a bad line if it's in quotes, or doesn't fit a signed 64-bit integer.
+- A `no_such_case` repair's time counts like any line's, so the next line can't be earlier.
 - A line that already has `case_status` is refused, and so is a report that has `case`. A null
   counts here, and a repair with `"case": null` is refused too, since a stamp can't replace a field.
 - A repair by position is matched as a report is, and closes one case. If the nearest is closed

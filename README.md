@@ -83,6 +83,7 @@ radius.
 | `closed` | A repair, which closed this case. A hole that nobody reported gets a new number |
 | `forgotten` | A repair that names a case that was closed too long ago. Nothing changes |
 | `too_far` | A repair that names a remembered case, but was made too far from it. Nothing changes, and the run goes on |
+| `no_such_case` | A repair that names a number that no earlier line was given, such as 0. Nothing changes, and the run goes on. A later hole may get that number, and is unaffected |
 
 ## When a caller quotes a number
 A report with `"quoted_case": 7` joins case 7 if that's open or recently closed, even where another
@@ -191,19 +192,19 @@ Proved of matching:
   one in a tie. It starts a new case only if it fits none.
 - A report that's sent again never starts a new case while its first case is remembered.
 - A report is labeled as a possible failed patch exactly when the case that it joins had a recent repair.
-- A repair by position is always `closed`. One by number is refused if the number was never given,
-  `forgotten` if its case is no longer remembered, `too_far` if its position is beyond
+- A repair by position is always `closed`. One by number is `no_such_case` if the number was never
+  given, `forgotten` if its case is no longer remembered, `too_far` if its position is beyond
   [the limit](#how-a-case-is-chosen), and otherwise `closed`.
-- A repair closes no case but its own. One that's `too_far` changes no case, and doesn't restart a
-  recent period.
+- A repair closes no case but its own. One that's `too_far` or `no_such_case` changes no case, uses up
+  no number and doesn't restart a recent period.
 - A case is forgotten exactly when it's closed and its repair is no longer recent.
 
 Proved of stamping:
 - Each report or repair is printed once, with the number and status that those rules give, unless it's
   refused.
 - The rest of it is printed byte for byte, less any byte-order marks before it and whitespace after.
-- It's only refused if it can't be read, is out of order or is a repair of a number that was never
-  given. Nothing is stamped after that, and the run fails.
+- It's only refused if it can't be read or is out of order. Nothing is stamped after that, and the run
+  fails.
 - It's written out before the next one is handled. If that write fails, so does the run.
 
 Proved of the work list:
@@ -214,15 +215,17 @@ Proved of the work list:
   of each other, and a repair passes by no case that's over five times that radius from its own.
 - A stop's `reports` counts its cases' reports since each was last closed.
 - A case is passed by, and a stop has its status, exactly as [described above](#the-work-list).
-- Once a line is refused, no list is written, and the run fails. If writing the list fails, so does
-  the run.
+- A `no_such_case` repair closes nothing and passes nothing by.
+- A line is only refused if it can't be read or is out of order. No list is then written, and the run
+  fails. If writing the list fails, so does the run.
 
 These are only tested:
 - Reading the input: splitting it into lines, telling which can't be read, and reading each field.
   That includes which spellings of a street agree, and turning degrees into positions (to about 2 cm).
 - That the options and their defaults become the limits that the rules use, and the exit codes.
 - That a stamped line is valid JSON.
-- That a longer log keeps the numbers of a shorter one.
+- That a longer log keeps the numbers of a shorter one, and that a log gives the same stamps and work
+  list with its `no_such_case` repairs as without them.
 - That the work list reads the log as stamping does. So it's only tested that it takes in every report
   and repair, gives them the same numbers and statuses, and refuses the same bad lines.
 - That cases which could share a stop do share one. The search for the nearest stop that a case may

@@ -86,11 +86,11 @@ pub fn Backlog.repair_at(edit self, sighting: Sighting, wording: Wording) {
 }
 
 pub fn Backlog.repair_of(edit self, number: Int, position: Position?) {
-  claim if succeeds {
-    any Casebook.repair_of(_, _, _) returned stamp { follows_repair(old self, self, stamp) }
-  }
-
+  claim any Casebook.repair_of(_, _, _) returned stamp { follows_repair(old self, self, stamp) }
   claim stays_local(old self, self, number)
+
+  // A mistyped number leaves no trace, even for the hole that gets it later.
+  claim if not (1 <= number <= old @book.history.size) { identical(self, old self) }
 
   if @book.repair_of(number, position).status != :closed { return }
   @waiting.swap_remove(number)

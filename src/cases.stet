@@ -3,7 +3,7 @@ import ./grid { Cell, Grid }
 import ./holes { Hole, Position, Reach, Sighting }
 import ./rules { fits_with, is_too_far, may_share_a_case, most_precise_index, squared_gap }
 
-pub type Status = new | repeat | possible_failed_patch | closed | forgotten | too_far
+pub type Status = new | repeat | possible_failed_patch | closed | forgotten | too_far | no_such_case
 pub data Stamp { number: Int, status: Status }
 
 pub data Case { hole: Hole, is_open: Bool = true, repaired_at: Moment? = none }
@@ -12,7 +12,6 @@ data Repair { time: Moment, number: Int }
 
 pub table Refusal | message: Str {
   out_of_order    | "its time is before the previous line's"
-  no_such_case    | "no case has had that number"
 }
 
 pub type Casebook {
@@ -157,19 +156,20 @@ pub fn Casebook.repair_at(edit self, sighting: Sighting) -> Stamp {
 
 pub fn Casebook.repair_of(edit self, number: Int, position: Position?) -> Stamp {
   claim @history == old @history
-  claim fails == not (1 <= number <= @history.size)
-  claim if succeeds { result.number == number }
-  claim if not (old @cases).has(number) {
-    identical(self, old self) and (fails or result.status == :forgotten)
+  claim result.number == number
+  claim if not (1 <= number <= @history.size) {
+    identical(self, old self) and result.status == :no_such_case
+  } else if not (old @cases).has(number) {
+    identical(self, old self) and result.status == :forgotten
   } else if position is some(place) and is_too_far(@history[number - 1], place, @reach.max_radius) {
-    identical(self, old self) and succeeds and result.status == :too_far
+    identical(self, old self) and result.status == :too_far
   } else {
-    succeeds and result.status == :closed and @has_just_closed(number)
+    result.status == :closed and @has_just_closed(number)
   }
 
   claim changes_only(number, old self, self)
 
-  if not 1 <= number <= @last_number { fail Refusal.no_such_case }
+  if not 1 <= number <= @last_number { return Stamp { number, status: :no_such_case } }
   case = @cases.get(number) else return Stamp { number, status: :forgotten }
   if position is some(place) and not case.hole.could_be_at(place, @reach.max_radius) {
     return Stamp { number, status: :too_far }

@@ -91,7 +91,8 @@ test "a repair closes only its own case, even if it's sent twice" {
 test "a repair can name its case" {
   var book = new_book()
   _ = book.report(seen_at(0))
-  expect book.repair_of(each(-1, 0, 2), none) fails Refusal.no_such_case
+  number = each(-1, 0, 2)
+  expect book.repair_of(number, none) == Stamp { number, status: :no_such_case }
   expect book.repair_of(1, none) == Stamp { number: 1, status: :closed }
   expect book.report(seen_at(0)) == Stamp { number: 1, status: :possible_failed_patch }
   _ = book.repair_of(1, none)

@@ -52,10 +52,16 @@ fn read_event(object: json.Node, default_uncertainty: Length) -> Event {
   match kind.text() {
     "report" => :report(read_sighting(object, default_uncertainty), read_quoted_case(object))
     "repair" if object.get("case") is some(number) =>
-      :repair_of(number.int(), read_optional_position(object, default_uncertainty))
+      :repair_of(read_case_number(number), read_optional_position(object, default_uncertainty))
     "repair" => :repair_at(read_sighting(object, default_uncertainty))
     else => fail kind.error("must be report or repair")
   }
+}
+
+fn read_case_number(field: json.Node) -> Int {
+  // `int` alone would take a very large number in quotes.
+  if field.value() is :text(_) { fail field.error("must be a whole number") }
+  field.int()
 }
 
 fn read_quoted_case(object: json.Node) -> Int? {
@@ -156,6 +162,7 @@ spec fn word_for(status: Status) -> [u8] {
     :closed => "closed"
     :forgotten => "forgotten"
     :too_far => "too_far"
+    :no_such_case => "no_such_case"
   }
 }
 

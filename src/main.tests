@@ -205,6 +205,16 @@ test "a repair of a number that was never given changes nothing, and the run goe
   ])
 }
 
+test "a repair of a number that was never given still sets the time" with scenarios {
+  with_tool(() => {
+    expect run_command("", input: repair_of(5, "1") + "\n" + report(4, 0)) == CommandResult {
+      exit_code: 1,
+      stdout: with_stamp(repair_of(5, "1"), 1, "no_such_case"),
+      stderr: "potholes: line 2: its time is before the previous line's\n",
+    }
+  })
+}
+
 test "it reads a file or standard input, and skips blank lines" with scenarios {
   stamped = CommandResult { stdout: with_stamp(report(1, 0), 1, "new") }
   with_tool(() => {
@@ -229,7 +239,11 @@ test "a bad line ends the run, after the lines before it are written" with scena
   (bad, problem) = each(
     (concat([report(1, 0)]), "its time is before the previous line's"),
     (concat([report(2, 0, `,"case":9`)]), `"case": is already there, and can't change`),
-    (concat([line_for("repair", 2, 0, `,"case":2`)]), "no case has had that number"),
+    (concat([repair_of(1, "2")]), "its time is before the previous line's"),
+    (concat([repair_of(2, `"2"`)]), `"case": must be a whole number`),
+    (concat([repair_of(2, `"9007199254740993"`)]), `"case": must be a whole number`),
+    (concat([repair_of(2, "9223372036854775808")]), `"case": must be a whole number`),
+    (concat([repair_of(2, `2,"lat":45`)]), `"lon": is needed`),
     (
       concat([`{"type":"repair","time":"2027-01-02T08:00:00Z","case":1,"lat":45}`]),
       `"lon": is needed`,

@@ -102,7 +102,8 @@ fn Model.report(edit self, sighting: Line, quoted_case: Int? = none) -> Stamp {
 }
 
 fn Model.repair(edit self, index: Int, worked_at: Line? = none) -> Stamp {
-  edit history = @histories[index]
+  edit history = @histories.get(index)
+    else return Stamp { number: index + 1, status: :no_such_case }
   if not history.is_remembered(@today) { return Stamp { number: index + 1, status: :forgotten } }
   best = history.most_precise()
   if worked_at is some(line)
@@ -150,6 +151,9 @@ fn any_line(edit rng: random.Rng, spread: Int, usual_base: Size) -> Line {
   }
 }
 
+// This may be the index of a number that was never given, from -1 up to the next two.
+fn Model.any_index(self, edit rng: random.Rng) -> Int { rng.below(@histories.size + 4) - 2 }
+
 // Half are of a case that began nearby. The rest are any number, even one that was never given.
 fn Model.any_quote(self, edit rng: random.Rng, line: Line) -> Int? {
   if rng.below(2) == 0 { return rng.below(@histories.size + 3) - 1 }
@@ -195,8 +199,8 @@ test "the casebook agrees with the model" (seed: u16) {
         index = model.file(line)
         expect book.repair_at(sighting) == model.repair(index)
       }
-      1 if not model.histories.is_empty() => {
-        index = rng.below(model.histories.size)
+      1 => {
+        index = model.any_index(edit rng)
         if rng.below(2) == 0 {
           expect book.repair_of(index + 1, none) == model.repair(index)
         } else {
@@ -311,25 +315,29 @@ test "the work list agrees with the model" (seed: u16) {
     if rng.below(12) == 0 { line.uncertainty = 50 * rng.below(5) }
     sighting = as_read(edit rng, line)
     is_repair = rng.below(3) == 0
-    is_by_number = is_repair and at > 0 and rng.below(2) == 0
+    is_by_number = is_repair and rng.below(2) == 0
     stamp = if is_by_number {
-      index = rng.below(model.histories.size)
+      index = model.any_index(edit rng)
       backlog.repair_of(index + 1, Position { point: line.point, uncertainty: line.uncertainty })
       model.repair(index, worked_at: line)
     } else if is_repair {
-      backlog.repair_at(sighting, worded(at))
+      backlog.repair_at(sighting, worded(log.size))
       index = model.file(line)
       model.repair(index)
     } else {
       is_quoting = has_quotes and rng.below(2) == 0
       quoted_case = if is_quoting { model.any_quote(edit rng, line) } else { none }
-      backlog.report(sighting, worded(at), quoted_case)
+      backlog.report(sighting, worded(log.size), quoted_case)
       model.report(line, quoted_case)
     }
 
-    neighbors =
-      model.numbers().filter(other => model.are_close(stamp.number, other, reach.max_radius))
-    log.push(Logged { line: if is_by_number { none } else { line }, stamp, neighbors })
+    // The model's list is worked out as if a repair of no case had never been sent.
+    if stamp.status != :no_such_case {
+      neighbors =
+        model.numbers().filter(other => model.are_close(stamp.number, other, reach.max_radius))
+      log.push(Logged { line: if is_by_number { none } else { line }, stamp, neighbors })
+    }
+
     if at % 15 == 14 { expect work_list.text(backlog) == model.work_list(log) }
   }
 }
