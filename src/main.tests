@@ -215,6 +215,24 @@ test "a repair of a number that was never given still sets the time" with scenar
   })
 }
 
+test "`divided` is only read in a line that has a direction" with scenarios {
+  log = [
+    report(4, 0, `,"direction":"","divided":""`),
+    report(4, 0, `,"divided":"no"`),
+    line_for("repair", 5, 0, `,"direction":null,"divided":0`),
+    report(6, 0, `,"direction":"N","divided":""`),
+  ]
+  with_tool(() => {
+    expect run_command("", input: log.join("\n")) == CommandResult {
+      exit_code: 1,
+      stdout: with_stamp(log[0], 1, "new")
+        + with_stamp(log[1], 1, "repeat")
+        + with_stamp(log[2], 1, "closed"),
+      stderr: "potholes: line 4: \"divided\": must be true or false\n",
+    }
+  })
+}
+
 test "it reads a file or standard input, and skips blank lines" with scenarios {
   stamped = CommandResult { stdout: with_stamp(report(1, 0), 1, "new") }
   with_tool(() => {
