@@ -152,6 +152,34 @@ test "a repair that names its case has no use for a street, a side or an uncerta
   expect read(repair_with(`"lat":null,"uncertainty":-1`), 0).event == :repair_of(7, none)
 }
 
+// Each kind of line, with the fields that README.md and NOTES.md say are ignored in it.
+fn ignored_fields() -> List<(Text, List<Text>)> {
+  repair = start.replace("report", "repair")
+  by_number = `{"type":"repair","time":"1970-01-01T00:00:00Z","case":7`
+  always_by_number: List<Text> = ["street", "direction", "divided", "quoted_case"]
+  var rows: List<(Text, List<Text>)> = [
+    (by_number, always_by_number + ["uncertainty"]),
+    (by_number + `,"lat":1,"lon":2`, always_by_number),
+  ]
+  for no_direction in ["", `,"direction":null`, `,"direction":""`, `,"direction":" \t"`] {
+    rows.push((start + no_direction, ["divided"]))
+    rows.push((repair + no_direction, ["divided", "quoted_case"]))
+  }
+
+  rows
+}
+
+test "a field that's ignored may have any value" (text: Text, number: Int) {
+  odd_values: List<Text> = ["null", "true", "false", `""`, "1e999", "[[]]", `{"a":1}`]
+  for (members, fields) in ignored_fields() {
+    for field in fields {
+      for value in odd_values + [json.encode(text), "{number}", "{number}.5"] {
+        expect read("{members},\"{field}\":{value}}", 1000) == read("{members}}", 1000)
+      }
+    }
+  }
+}
+
 test "a stamp leaves the rest of the line as it was" {
   expect stamped(` { "id": 1.50, "more": {"a":"\u00e9}"} } `, :report(seen_at(0), none), Stamp {
     number: 7,
