@@ -39,7 +39,7 @@
 - Blank lines are dropped, and so are byte-order marks at the start of any line and whitespace at
   its end.
 - An optional field that's null, and a blank street or direction, count as missing.
-- A direction that can't be read is a bad line.
+- A direction that can't be read is a bad line. So is a repeated key, even within a field that's ignored.
 - A repair's `case` is a bad line if it's in quotes, or doesn't fit a signed 64-bit integer.
 - A `no_such_case` repair's time counts like any line's, so the next line can't be earlier.
 - A line that already has `case_status` is refused, and so is a report that has `case`. A null
@@ -48,7 +48,7 @@
   already, its recent period starts again. So a notice that's sent twice can't close a neighbor, but
   two repairs near two holes may both close the same one.
 - One line without `"divided": false` on an undivided road may start a spare case, or close one and
-  leave the real case open. `divided` is ignored in a line that has no direction.
+  leave the real case open.
 - A report with no direction may join a case on either side, but never brings the two together.
 - A repair by number with no position ignores its `uncertainty`, even a bad one.
 - `quoted_case` is read by its value, so `7.0` and `7e0` quote case 7, though a repair's `case` can't be

@@ -37,7 +37,7 @@ one hole take about one.
 | `uncertainty` | Optional. How far off the position may be, in meters |
 | `street` | Optional. The street's name, with no house number. `unknown` or `N/A` counts as missing |
 | `direction` | Optional. The direction of travel: `N`, `NE` and so on, or as in `NB`, `north` or `northbound` |
-| `divided` | Optional. `false` if the road isn't divided. Otherwise it's taken to be |
+| `divided` | Optional. `false` if the road isn't divided. Otherwise it's taken to be. Without a direction it's ignored, and may have any value |
 | `quoted_case` | Optional, in a report: [the case number that the caller quoted](#when-a-caller-quotes-a-number). A repair's is ignored |
 | `case` | Only in a repair: the case that it closes. The position is then optional, but half of one is a bad line |
 

@@ -124,10 +124,10 @@ fn read_sighting(object: json.Node, default_uncertainty: Length) -> Sighting {
 
 // A direction that can't be read is refused. Ignoring it would let the report cross the road.
 fn read_side(object: json.Node) -> Side? {
-  is_divided = object.at("divided").opt_bool() else true
   field = object.at("direction")
   word = try field.opt_text()
   if word.is_blank() { return none }
+  is_divided = object.at("divided").opt_bool() else true
   direction = Direction.read(word) else fail field.error("must be N, NE, E, SE, S, SW, W or NW")
   Side { direction, is_divided }
 }

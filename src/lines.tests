@@ -81,7 +81,7 @@ test "a mistake is named" {
   expect problem(start + `,"uncertainty":-1}`) == `"uncertainty": must be 0 to 10000000 meters`
   expect problem(start + `,"direction":"up"}`)
     == `"direction": must be N, NE, E, SE, S, SW, W or NW`
-  expect problem(start + `,"divided":"yes"}`) == `"divided": must be true or false`
+  expect problem(start + `,"direction":"N","divided":"yes"}`) == `"divided": must be true or false`
 }
 
 fn time_of(text: Str) -> Moment {
