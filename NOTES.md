@@ -1,12 +1,7 @@
 # Notes
 
 ## Open questions
-- Should a quoted number outrank rules 2, 3 and 8 below? The ticket for `quoted_case` says that a report
-  joins the open or recently closed case that it quotes, and makes no exception. But it doesn't lift
-  those rules, and SPEC.md gives the first two. So they're kept: a report that's across the road from
-  the quoted case, beyond its maximum radius or on another street is matched as if it quoted none.
-  That caller is still told another number. To change this later would renumber logs that have such
-  a report.
+None.
 
 ## Rules that must always hold
 1. A case number never changes once it's written, and is never given to another hole. Numbers are
@@ -62,8 +57,9 @@
   number that it quotes has been given since.
 - Of two equally precise locations in a case, the earlier is used.
 - Reports at a corner that name different streets get different cases. Misspellings aren't mended.
-- Spaces within a street's name don't count, so "S Park St" agrees with "Spark St". But a
-  kind or a compass point can only be left out or moved if it's a word by itself.
+- A street's words are abbreviated one by one, and then run together. So "S Park St" agrees with
+  "Spark St", but a space counts where it sets off a word that has an abbreviation or could be the
+  kind. A kind or a compass point can only be left out or moved if it's a word by itself.
 - A name's kind is its last word that could be one, unless that's its first word.
 - "N.W." and "North West" are one compass point. But the point is just the outer word if only one of
   the two is spelled out ("N West End Ave"), or if both are and only a kind is left ("North West St").

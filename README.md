@@ -114,6 +114,10 @@ differ in one or both of these ways:
 Other spellings don't agree, and give one hole two cases. Examples are "5 St" and "5th St",
 "Twenty-First" and "21st", "Fort's" and "Forts", and any misspelling.
 
+**A space sometimes counts, and a few different streets agree.** "Lakeshore Dr" agrees with
+"Lake Shore Dr", but "Westwood Dr" and "West Wood Dr" differ. "Main St E" and "Maine St" agree, so
+nearby holes on them can share a case. This won't change, since old logs have to keep their numbers.
+
 ## The work list
 A vague report often starts a spare case, so there are more open cases than holes. `--work-list` reads
 the log with the same options, and stamps nothing. At the end it writes a line for each stop, which

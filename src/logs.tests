@@ -80,6 +80,10 @@ test "an old log's street names agree as they always did" with scenarios {
     ("Fort's Rd", "Forts Rd", 2),
     ("Main St", "Main St\u{200b}", 1),
     ("Main St", "unknown", 1),
+    ("Lakeshore Dr", "Lake Shore Dr", 1),
+    ("Westwood Dr", "West Wood Dr", 2),
+    ("Broadway", "Broad Way", 2),
+    ("Main St E", "Maine St", 1),
   )
   start = `{"type":"report","time":"2027-01-07T08:00:00Z","lat":45,"lon":-93`
   log = [first, second].map(street => "{start},\"street\":\"{street}\"}")
