@@ -177,8 +177,7 @@ and then the stop whose first waiting report is earlier in the log.
 
 With no open case, nothing is written. A bad line or unreadable input fails as above, with no list,
 and the exit code is 3 if the list can't be written. A million lines that leave 50,000 stops take 3 to
-8 seconds, even with a few hundred reports that are uncertain by kilometers. Each of those is compared
-with every case and later repair within its reach, so ten thousand of them can take a minute.
+8 seconds, even with ten thousand reports that are uncertain by kilometers.
 
 ## What's proved, and what's tested
 The proofs cover any sequence of lines in one run, once their fields have been read. A case is
