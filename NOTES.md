@@ -34,7 +34,8 @@ None.
 - Blank lines are dropped, and so are byte-order marks at the start of any line and whitespace at
   its end.
 - An optional field that's null, and a blank street or direction, count as missing.
-- A direction that can't be read is a bad line. So is a repeated key, even within a field that's ignored.
+- A direction that can't be read is a bad line. So is a repeated key, even within a field that's
+  ignored.
 - A repair's `case` is a bad line if it's in quotes, or doesn't fit a signed 64-bit integer.
 - A `no_such_case` repair's time counts like any line's, so the next line can't be earlier.
 - A line that already has `case_status` is refused, and so is a report that has `case`. A null

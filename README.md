@@ -218,9 +218,10 @@ Proved of the work list:
   of each other, and a repair passes by no case that's over five times that radius from its own.
 - A stop's `reports` counts its cases' reports since each was last closed.
 - A case is passed by, and a stop has its status, exactly as [described above](#the-work-list).
-- A `no_such_case` repair closes nothing and passes nothing by.
-- A line is only refused if it can't be read or is out of order. No list is then written, and the run
-  fails. If writing the list fails, so does the run.
+- A repair of a number that was never given isn't refused for that. It closes nothing, and passes
+  nothing by.
+- Once a line is refused, no list is written, and the run fails. If writing the list fails, so does
+  the run.
 
 These are only tested:
 - Reading the input: splitting it into lines, telling which can't be read, and reading each field.
