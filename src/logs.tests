@@ -2,8 +2,8 @@
 import json
 import random
 import time
-import server/scenarios { CommandResult, run_command }
-import ./main
+import server/scenarios { run_command }
+import ./command { report, with_tool }
 
 const options = "--patch-days 2"
 
@@ -45,7 +45,7 @@ fn output_for(log: [Text]) -> List<Text> {
 
 test "adding lines to a log keeps the stamps of the earlier ones" (seed: u16) with scenarios {
   log = plain_or_quoting_log(seed)
-  scenarios.run(main.main, autostart: false, () => {
+  with_tool([], () => {
     whole = output_for(log)
     expect whole.size == log.size
     for size in 1..log.size by 6 { expect output_for(log[..size]) == whole[..size] }
@@ -54,7 +54,7 @@ test "adding lines to a log keeps the stamps of the earlier ones" (seed: u16) wi
 
 // Users rerun their old logs with each new version, so a change that fails here renumbers cases.
 test "an old log keeps its numbers in this version" with scenarios {
-  scenarios.run(main.main, autostart: false, () => {
+  with_tool([], () => {
     numbers = output_for(any_log(3)).map(line => "{json.parse(line).at("case").int()}")
     expect numbers.join(" ")
       == "1 2 2 2 2 3 3 3 1 4 1 4 5 3 1 1 6 3 6 1 7 2 3 6 4 7 6 7 1 5 8 5 4 1 5 4 7 9 1 10"
@@ -85,9 +85,8 @@ test "an old log's street names agree as they always did" with scenarios {
     ("Broadway", "Broad Way", 2),
     ("Main St E", "Maine St", 1),
   )
-  start = `{"type":"report","time":"2027-01-07T08:00:00Z","lat":45,"lon":-93`
-  log = [first, second].map(street => "{start},\"street\":\"{street}\"}")
-  scenarios.run(main.main, autostart: false, () => {
+  log = [first, second].map(street => report("01-07", "45", "\"street\":\"{street}\""))
+  with_tool([], () => {
     expect json.parse(output_for(log)[1]).at("case").int() == second_number
   })
 }
@@ -115,7 +114,7 @@ fn meters_between(a: Written, b: Written) -> F64 {
 // The proofs begin once a line is parsed. This looks at the degrees and the words themselves.
 test "no case that's written crosses the road or outgrows its radius" (seed: u16) with scenarios {
   log = plain_or_quoting_log(seed)
-  scenarios.run(main.main, autostart: false, () => {
+  with_tool([], () => {
     var cases = Map<Int, List<Written>>()
     for index, line in output_for(log) {
       expect line.starts_with(log[index].trim_suffix("}"))
@@ -141,7 +140,7 @@ fn stamps_for(log: [Text]) -> List<(Int, Text)> {
 test "quoting the number that a report would get anyway changes no stamp" (seed: u16)
     with scenarios {
   log = any_log(seed)
-  scenarios.run(main.main, autostart: false, () => {
+  with_tool([], () => {
     stamps = stamps_for(log)
     quoted = List.filled_by(log.size, index => quoting(log[index], stamps[index].0))
     expect stamps_for(quoted) == stamps
@@ -153,7 +152,7 @@ test "a repair only closes a hole that's near it, or else changes nothing" (seed
     with scenarios {
   log = any_log(seed).map(line => line.replace(`"repair","lat"`, `"repair","case":1,"lat"`))
   start = log.find_where(line => line.contains("report")) else panic("most lines are reports")
-  scenarios.run(main.main, autostart: false, () => {
+  with_tool([], () => {
     stamps = stamps_for(log[start..])
     var reports = List<Written>(), kept = List<Text>()
     for index, line in log[start..] {
@@ -166,7 +165,7 @@ test "a repair only closes a hole that's near it, or else changes nothing" (seed
         continue
       }
 
-      best = reports.sorted_by(report => report.uncertainty)[0]
+      best = reports.sorted_by(earlier => earlier.uncertainty)[0]
       excess = meters_between(written, best) - F64(written.uncertainty + best.uncertainty + 50)
       expect if status == "closed" { excess < 0.02 } else { status == "too_far" and excess > -0.02 }
     }
@@ -178,7 +177,7 @@ test "a repair only closes a hole that's near it, or else changes nothing" (seed
 test "the work list has just the cases and reports that the stamps leave open" (seed: u16)
     with scenarios {
   log = plain_or_quoting_log(seed)
-  scenarios.run(main.main, autostart: false, () => {
+  with_tool([], () => {
     var waiting = Map<Int, Int>(), directions = Set<(Int, Text)>()
     for index, (number, status) in stamps_for(log) {
       if log[index].contains("report") { waiting.increment(number) }
@@ -205,7 +204,7 @@ test "the work list has just the cases and reports that the stamps leave open" (
 test "repairs of numbers that weren't given yet change no other stamp, and no stop" (seed: u16)
     with scenarios {
   log = plain_or_quoting_log(seed)
-  scenarios.run(main.main, autostart: false, () => {
+  with_tool([], () => {
     var rng = random.new(seed), last_number = 0, mistyped = List<Text>(), expected = List<Text>()
     for index, stamped in output_for(log) {
       doc = json.parse(stamped)
@@ -237,7 +236,7 @@ fn locations_in(stamped: [Text]) -> Map<Int, Written> {
 
 test "a crew that's sent to a stop could find each of its holes there" (seed: u16) with scenarios {
   log = plain_or_quoting_log(seed)
-  scenarios.run(main.main, autostart: false, () => {
+  with_tool([], () => {
     locations = locations_in(output_for(log))
     run = run_command("--work-list {options}", input: log.join("\n"))
     expect run.exit_code == 0 and run.stderr == ""
