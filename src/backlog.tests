@@ -1,6 +1,4 @@
-import ./samples { seen_at, usual_reach, worded }
-
-fn day(n: Int) -> Moment { Moment.epoch() + 24h * n }
+import ./samples { day, seen_at, usual_reach, worded }
 
 fn backlog_of(reports: [Sighting]) -> Backlog {
   var backlog = Backlog(usual_reach, 24h * 30)

@@ -1,6 +1,4 @@
-import ./samples { seen_at, usual_reach }
-
-fn day(n: Int) -> Moment { Moment.epoch() + 24h * n }
+import ./samples { day, seen_at, usual_reach }
 
 fn new_book() -> Casebook {
   var book = Casebook(usual_reach, 24h * 30)

@@ -41,26 +41,24 @@ pub fn with_stamp(line: Str, number: Int, status: Str) -> Text {
   "{line.trim_suffix("}")}{added},\"case_status\":\"{status}\"}\n"
 }
 
-// A line of the work list. Its texts are as they're written in the JSON, less any quotes.
-pub data Stop {
-  cases: List<Int>,
-  lat: Text,
-  lon: Text = usual_longitude,
+fn quoted_or_null(text: Str?) -> Text { text.map(given => "\"{given}\"") else "null" }
+
+// A line of the work list. `since` is a date, as a report's is given.
+pub fn stop(
+  cases: [Int],
+  lat: Str,
+  since: Str,
   uncertainty: Int = 10,
-  street: Text? = none,
-  direction: Text? = none,
+  street: Str? = none,
+  direction: Str? = none,
   reports: Int = 1,
-  since: Text,  // a date, as a report's is given
-  status: Text = "open",
-}
-
-fn quoted_or_null(text: Text?) -> Text { text.map(given => "\"{given}\"") else "null" }
-
-pub fn Stop.line(self) -> Text {
-  "\{\"cases\":[{@cases.map(number => "{number}").join(",")}],"
-    + "\"lat\":{@lat},\"lon\":{@lon},\"uncertainty\":{@uncertainty},"
-    + "\"street\":{quoted_or_null(@street)},\"direction\":{quoted_or_null(@direction)},"
-    + "\"reports\":{@reports},\"since\":\"{time_on(@since)}\",\"status\":\"{@status}\"}\n"
+  status: Str = "open",
+  lon: Str = usual_longitude,
+) -> Text {
+  "\{\"cases\":[{cases.map(number => "{number}").join(",")}],"
+    + "\"lat\":{lat},\"lon\":{lon},\"uncertainty\":{uncertainty},"
+    + "\"street\":{quoted_or_null(street)},\"direction\":{quoted_or_null(direction)},"
+    + "\"reports\":{reports},\"since\":\"{time_on(since)}\",\"status\":\"{status}\"}\n"
 }
 
 // Plays the scene on a machine that has the tool, and this log in the file log.jsonl.
@@ -82,7 +80,6 @@ pub fn expect_stamps(options: Str, rows: List<(Text, Int, Text)>) {
   expect_run(options, rows.map(row => row.0), CommandResult { stdout })
 }
 
-pub fn expect_list(options: Str, log: [Text], stops: [Stop]) {
-  stdout = stops.map(stop => stop.line()).join("")
-  expect_run("--work-list {options}", log, CommandResult { stdout })
+pub fn expect_list(options: Str, log: [Text], stops: [Text]) {
+  expect_run("--work-list {options}", log, CommandResult { stdout: stops.join("") })
 }

@@ -5,7 +5,7 @@ import ./backlog { Backlog }
 import ./cases { Casebook, Stamp, Status }
 import ./geo { Point }
 import ./holes { Position, Reach, Sighting }
-import ./samples { worded }
+import ./samples { day, worded }
 import ./sides { Direction, Side }
 import ./streets { Street }
 import ./work_list
@@ -64,7 +64,7 @@ fn contradict(a: Line, b: Line) -> Bool {
 fn History.most_precise(self) -> Line { @sightings.sorted_by(sighting => sighting.uncertainty)[0] }
 
 fn History.was_just_repaired(self, today: Int) -> Bool {
-  @repair_days.any(day => today <= day + patch_days)
+  @repair_days.any(repaired => today <= repaired + patch_days)
 }
 
 fn History.is_remembered(self, today: Int) -> Bool { @is_open or @was_just_repaired(today) }
@@ -191,7 +191,7 @@ test "the casebook agrees with the model" (seed: u16) {
   var book = Casebook(reach, 24h * patch_days), model = Model { reach }
   for _ in 0..120 {
     if rng.below(8) == 0 { model.today += rng.below(4) }
-    book.advance_to(Moment.epoch() + 24h * model.today)
+    book.advance_to(day(model.today))
     line = any_line(edit rng, spread, usual_base)
     sighting = as_read(edit rng, line)
     match rng.below(6) {
@@ -310,7 +310,7 @@ test "the work list agrees with the model" (seed: u16) {
   var backlog = Backlog(reach, 24h * patch_days), model = Model { reach }, log = List<Logged>()
   for at in 0..90 {
     if rng.below(8) == 0 { model.today += rng.below(4) }
-    backlog.advance_to(Moment.epoch() + 24h * model.today)
+    backlog.advance_to(day(model.today))
     var line = any_line(edit rng, spread, usual_base)
     if rng.below(12) == 0 { line.uncertainty = 50 * rng.below(5) }
     sighting = as_read(edit rng, line)

@@ -1,7 +1,7 @@
 // Runs reports that quote a case number through the real main.
 import server/scenarios { CommandResult }
 import ./command {
-  Stop, expect_list, expect_run, expect_stamps, repair, repair_of, report, with_stamp,
+  expect_list, expect_run, expect_stamps, repair, repair_of, report, stop, with_stamp,
 }
 
 test "a report that quotes a case becomes one of its lines" with scenarios {
@@ -80,14 +80,14 @@ test "a report that quotes a case counts toward its stop" with scenarios {
   details = `"uncertainty":3,"street":"Main St","direction":"N","quoted_case":1`
   log = [report("01-04", "45.0001"), report("01-05", "45.0004", details)]
   expect_list("", log, [
-    Stop {
-      cases: [1],
-      lat: "45.0004",
+    stop(
+      [1],
+      "45.0004",
+      since: "01-04",
       uncertainty: 3,
       street: "Main St",
       direction: "N",
       reports: 2,
-      since: "01-04",
-    },
+    ),
   ])
 }

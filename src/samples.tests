@@ -1,4 +1,4 @@
-// Sightings along one straight road, for the other tests.
+// Sightings along one straight road, and their times, for the tests of single modules.
 import json
 import ./geo { Point }
 import ./holes { Reach, Sighting }
@@ -7,6 +7,8 @@ import ./sides { Direction, Side }
 import ./streets { Street }
 
 pub const usual_reach = Reach { max_radius: 5000, tolerance: 500 }
+
+pub fn day(n: Int) -> Moment { Moment.epoch() + 24h * n }
 
 // The position and the uncertainty are in meters.
 pub fn seen_at(
