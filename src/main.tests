@@ -60,6 +60,38 @@ test "a shorter name doesn't bring two streets together" with scenarios {
   ])
 }
 
+test "a street's name agrees with some close spellings, and not with others" with scenarios {
+  expect_stamps("", [
+    (report_on("Lakeshore Dr", 0), 1, "new"),
+    (report_on("Lake Shore Dr", 0), 1, "repeat"),
+    (report_on("Westwood Dr", 1000), 2, "new"),
+    (report_on("West Wood Dr", 1000), 3, "new"),
+    (report_on("Main St E", 2000), 4, "new"),
+    (report_on("Maine St", 2000), 4, "repeat"),
+    (report_on("César Chávez Blvd", 3000), 5, "new"),
+    (report_on("cesar chavez boulevard", 3000), 5, "repeat"),
+    (report_on("N 100 W", 4000), 6, "new"),
+    (report_on("W 100 N", 4000), 7, "new"),
+    (report_on("Fore St", 5000), 8, "new"),
+    (report_on("Forest Ave", 5000), 9, "new"),
+    (report_on("Old Court Rd", 6000), 10, "new"),
+    (report_on("W Old Ct", 6000), 10, "repeat"),
+  ])
+}
+
+test "a case keeps to one side, unless all of its lines say that the road is undivided"
+    with scenarios {
+  expect_stamps("", [
+    (report("01-04", "45", `"direction":"N","divided":false`), 1, "new"),
+    (report("01-04", "45", `"direction":"S","divided":false`), 1, "repeat"),
+    (report("01-04", "45", `"direction":"S"`), 2, "new"),
+    (report("01-04", "45.01", `"direction":"NE"`), 3, "new"),
+    (report("01-04", "45.01", `"direction":"north"`), 3, "repeat"),
+    (report("01-04", "45.01", `"direction":"EB"`), 4, "new"),
+    (report("01-04", "45.01"), 3, "repeat"),
+  ])
+}
+
 test "a report soon after a repair is a possible failed patch" with scenarios {
   expect_stamps("--patch-days 7", [
     (report("01-01", north(0)), 1, "new"),
@@ -118,6 +150,18 @@ test "a repair is recent for 30 days by default" with scenarios {
     (repair("01-01", north(300)), 2, "closed"),
     (report("01-31", north(0)), 1, "possible_failed_patch"),
     (report("01-31T08:00:01Z", north(300)), 3, "new"),
+  ])
+}
+
+test "a second repair starts the 30 days again, and they end at one moment in any zone"
+    with scenarios {
+  expect_stamps("", [
+    (repair("01-01", "45"), 1, "closed"),
+    (repair("01-01", "45.01"), 2, "closed"),
+    (repair("01-20", "45"), 1, "closed"),
+    (report("01-31T08:00:01Z", "45.01"), 3, "new"),
+    (report("02-19T02:00:00-06:00", "45"), 1, "possible_failed_patch"),
+    (report("02-19T08:00:01Z", "45"), 1, "repeat"),
   ])
 }
 
@@ -233,6 +277,21 @@ test "a bad line ends the run, after the lines before it are written" with scena
     expect run_command("", input: input)
       == CommandResult { exit_code: 1, stdout: with_stamp(first, 1, "new"), stderr }
     expect run_command("--work-list", input: input) == CommandResult { exit_code: 1, stderr }
+  })
+}
+
+test "blank lines and marks count toward a bad line's number" with scenarios {
+  mark = "\u{feff}"
+  east = `{ "id": 1.50, "type":"report", "time":"2027-01-04T08:00:00Z", "lat":0, "lon":179.99995,`
+    + ` "more":{"a":"\u00e9}"} }`
+  west = report("01-04", "0", lon: "-179.99995")
+  stamped_west = with_stamp(west, 1, "repeat")
+  log: List<Text> = ["{mark}{east} \r", "\r", mark, "{mark}{west}\r", stamped_west.trim_end(), west]
+  stderr = "potholes: line 5: \"case\": is already there, and can't change\n"
+  (options, stdout) = each(("", with_stamp(east, 1, "new") + stamped_west), ("--work-list", ""))
+  with_tool([], () => {
+    expect run_command("{options} -", input: log.join("\n") + "\n")
+      == CommandResult { exit_code: 1, stdout, stderr }
   })
 }
 

@@ -56,6 +56,17 @@ test "a quote from across the road, another street or too far away counts as non
   ])
 }
 
+test "a quote that's followed reaches past the uncertainties, but not past the radius"
+    with scenarios {
+  expect_stamps("", [
+    (report("01-04", "45", `"street":"Main St","direction":"N"`), 1, "new"),
+    (report("01-05", "45", `"direction":"S","quoted_case":1`), 2, "new"),
+    (report("01-05", "45.0003", `"street":"Oak Ave","quoted_case":1`), 3, "new"),
+    (report("01-05", "44.9995", `"uncertainty":900,"quoted_case":1`), 4, "new"),
+    (report("01-05", "44.9996", `"quoted_case":1.0`), 1, "repeat"),
+  ])
+}
+
 test "a quote that isn't a whole number is a bad line" with scenarios {
   log = [
     report("01-04", "45.0001", `"uncertainty":5`),

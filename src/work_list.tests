@@ -158,6 +158,31 @@ test "escapes are kept, the default uncertainty is rounded up, and blank lines a
   )
 }
 
+test "a line only moves its stop if it's more precise, once rounded to centimeters" with scenarios {
+  date = `01-04T08:00:00\u005a`
+  log: List<Text> = [
+    "\u{feff}" + report(date, "4.5e1", `"street":"N/A"`, lon: "-93.00") + "\r",
+    " ",
+    report("01-05", "45.0001", `"street":" Caf\u00e9 Rd","direction":"south-west"`),
+    report("01-06", "45.01", `"uncertainty":40`),
+    report("01-07", "45.0101", `"uncertainty":5.004`),
+    report("01-08", "45.0102", `"uncertainty":5`),
+  ]
+  expect_list("--default-uncertainty 5.01", log, [
+    stop([2], "45.0101", since: "01-06", uncertainty: 5, reports: 3),
+    stop(
+      [1],
+      "4.5e1",
+      since: date,
+      uncertainty: 6,
+      street: ` Caf\u00e9 Rd`,
+      direction: "SW",
+      reports: 2,
+      lon: "-93.00",
+    ),
+  ])
+}
+
 test "with no open case, nothing is written" with scenarios {
   log: List<Text> = [report("01-01", "45"), repair_of("01-02", "1")]
   expect_list("", log[..each(0, 2)], [])
