@@ -14,14 +14,36 @@ pub type Event =
 
 pub data Entry { time: Moment, event: Event }
 
+// A line's text, less any byte-order marks before it, and what it says.
+pub data Line { text: Str, entry: Entry }
+
+pub type NotUtf8 {}
+
 // The fields of a sighting that a work list copies, exactly as they were written.
 pub data Wording is Json { time: RawJson, lat: RawJson, lon: RawJson, street: RawJson? }
 
 const byte_order_mark = "\u{feff}"
 
+// Reads a line as it arrives. Returns none if it's blank.
+pub fn read_raw(raw_line: [u8], default_uncertainty: Length) -> Line? {
+  spec content = after_marks(raw_line)
+  claim if fails { not is_blank(content) and is_unreadable(content) }
+  claim if succeeds { (result is none) == is_blank(content) }
+  claim if succeeds and result is some(line) {
+    line.text.bytes == content and any read(text, uncertainty) returned entry {
+      text.bytes == content and uncertainty == default_uncertainty and entry == line.entry
+    }
+  }
+
+  bytes = without_marks(raw_line)
+  if bytes.trim().is_empty() { return none }
+  text = bytes.utf8() else fail NotUtf8 {}
+  Line { text, entry: read(text, default_uncertainty) }
+}
+
 // Exports that are joined into one log each bring their own mark, and an empty one brings only
 // that.
-pub fn without_marks(line: [u8]) -> [u8] {
+fn without_marks(line: [u8]) -> [u8] {
   claim result == after_marks(line)
 
   var rest = line
@@ -152,6 +174,16 @@ pub spec fn after_marks(line: [u8]) -> [u8] {
 
 pub spec fn is_blank(bytes: [u8]) -> Bool {
   every byte in bytes { byte.is_space() }
+}
+
+spec fn is_unreadable(bytes: [u8]) -> Bool {
+  bytes.utf8() is none or any read(text, _) failed _ { text.bytes == bytes }
+}
+
+// The line can't be read, or is earlier than the one before it. Nothing else may stop a log.
+pub spec fn is_bad_line(bytes: [u8], previous_time: Moment) -> Bool {
+  is_unreadable(bytes)
+    or any read(text, _) returned entry { text.bytes == bytes and entry.time < previous_time }
 }
 
 spec fn word_for(status: Status) -> [u8] {

@@ -12,7 +12,7 @@ import ./backlog { Backlog }
 import ./cases { Casebook, Stamp }
 import ./geo { Length, Meters }
 import ./holes { Reach }
-import ./lines { Entry }
+import ./lines { Entry, Line, NotUtf8, is_bad_line }
 import ./work_list
 
 // Adds a case number to each pothole report, so that reports of the same hole share one.
@@ -40,62 +40,63 @@ fn Options.reach(self) -> Reach {
 
 fn Options.patch_window(self) -> Duration { 24h * @patch_days }
 
-type NotUtf8 {}
 type OutputLost {}
 
-fn stamp_line(edit book: Casebook, bytes: [u8], default_uncertainty: Length) -> Text {
+fn stamp_line(edit book: Casebook, line: Line) -> Text {
   // What's written is the line, with the casebook's one answer to it.
   claim questions_asked() <= 1
   claim if succeeds {
-    any lines.read(line, uncertainty) returned entry {
-      line.bytes == bytes and uncertainty == default_uncertainty and any stamp: Stamp {
-        was_answered(entry, stamp)
-          and is_on_record(old book, book, entry, stamp)
-          and lines.is_stamped(result, bytes, entry.event, stamp)
-      }
+    any stamp: Stamp {
+      was_answered(line.entry, stamp)
+        and is_on_record(old book, book, line.entry, stamp)
+        and lines.is_stamped(result, line.text, line.entry.event, stamp)
     }
   }
 
-  claim if fails { is_bad_line(bytes, old book.now) }
+  claim fails == (line.entry.time < old book.now)
 
-  line = bytes.utf8() else fail NotUtf8 {}
-  entry = lines.read(line, default_uncertainty)
-  book.advance_to(entry.time)
-  stamp = match entry.event {
+  book.advance_to(line.entry.time)
+  stamp = match line.entry.event {
     :report(sighting, quoted_case) => book.report(sighting, quoted_case)
     :repair_at(sighting) => book.repair_at(sighting)
     :repair_of(number, position) => book.repair_of(number, position)
   }
 
   // This is the stamp that the claim above asks for.
-  prove was_answered(entry, stamp) and is_on_record(old book, book, entry, stamp)
-  lines.stamped(line, entry.event, stamp)
+  prove was_answered(line.entry, stamp) and is_on_record(old book, book, line.entry, stamp)
+  lines.stamped(line.text, line.entry.event, stamp)
 }
 
 fn pass_line_on(edit book: Casebook, raw_line: [u8], default_uncertainty: Length) {
-  // Each line is printed once, with its stamp. Only a blank one is passed over in silence.
   spec content = lines.after_marks(raw_line)
-  claim stamp_line.calls.size == if lines.is_blank(content) { 0 } else { 1 }
-  claim before stamp_line(asked, line, uncertainty) {
-    identical(asked, old book) and line == content and uncertainty == default_uncertainty
+
+  // Each line is printed once, with its stamp. Only a blank one is passed over in silence.
+  claim stamp_line.calls.size
+    == if lines.is_blank(content) or lines.read_raw failed _ { 0 } else { 1 }
+  claim before stamp_line(asked, line) {
+    identical(asked, old book) and any lines.read_raw(raw, uncertainty) returned read {
+      raw == raw_line and uncertainty == default_uncertainty and read == line
+    }
   }
 
-  claim every stamp_line(_, _, _) returned text { io.printed() == text.bytes + ['\n'] }
-  claim fails == (stamp_line failed _ or Stdout.flush returned :failed(_))
-  claim if stamp_line failed _ or lines.is_blank(content) { Console.print never called }
+  claim every stamp_line(_, _) returned text { io.printed() == text.bytes + ['\n'] }
+  claim if was_refused() or lines.is_blank(content) { Console.print never called }
+
+  // It only fails for a bad line, or for one that couldn't be written.
+  claim fails == (was_refused() or Stdout.flush returned :failed(_))
+  claim not was_refused() or (not lines.is_blank(content) and is_bad_line(content, old book.now))
 
   // The next line meets the casebook that this one left.
   claim if lines.is_blank(content) { identical(book, old book) }
-  claim every stamp_line(left, _, _) returned _ { identical(book, left) }
+  claim every stamp_line(left, _) returned _ { identical(book, left) }
 
   // A line only counts as passed on once the system has taken all of it.
   claim if succeeds {
     after Console.print(_) returned _ { Stdout.flush returned :done }
   }
 
-  line = lines.without_marks(raw_line)
-  if line.trim().is_empty() { return }
-  Console.print(stamp_line(edit book, line, default_uncertainty))
+  line = lines.read_raw(raw_line, default_uncertainty) else return
+  Console.print(stamp_line(edit book, line))
 
   // After one failed write, all later output is dropped, and a live feed has no end to wait for.
   if Stdout.flush() is not :done { fail OutputLost {} }
@@ -106,15 +107,12 @@ fn record_line(edit backlog: Backlog, raw_line: [u8], default_uncertainty: Lengt
     is_bad_line(lines.after_marks(raw_line), old backlog.book.now) or lines.read_wording failed _
   }
 
-  bytes = lines.without_marks(raw_line)
-  if bytes.trim().is_empty() { return }
-  line = bytes.utf8() else fail NotUtf8 {}
-  entry = lines.read(line, default_uncertainty)
-  backlog.advance_to(entry.time)
-  match entry.event {
+  line = lines.read_raw(raw_line, default_uncertainty) else return
+  backlog.advance_to(line.entry.time)
+  match line.entry.event {
     :report(sighting, quoted_case) =>
-      backlog.report(sighting, lines.read_wording(line), quoted_case)
-    :repair_at(sighting) => backlog.repair_at(sighting, lines.read_wording(line))
+      backlog.report(sighting, lines.read_wording(line.text), quoted_case)
+    :repair_at(sighting) => backlog.repair_at(sighting, lines.read_wording(line.text))
     :repair_of(number, position) => backlog.repair_of(number, position)
   }
 }
@@ -123,12 +121,17 @@ fn report_bad_line(line_number: Int, problem: Str) -> u8 {
   io.report(1, "potholes: line {line_number}: {system.unquoted_line(problem)}")
 }
 
-// Runs a pass over the log, which counts the lines that it takes, and reports any failure.
-fn exit_code_of(
-  read_log: fn(edit Int) fails NotUtf8 | json.Error | cases.Refusal | io.Error | OutputLost,
+// Gives `handle` each line of the log, and returns the exit code. A bad line ends the run. If it
+// were skipped and mended later, the lines after it would get other numbers in the next run.
+fn read_log(
+  file: cli.FileOrDash?,
+  handle: fn([u8]) fails NotUtf8 | json.Error | cases.Refusal | OutputLost,
 ) -> u8 {
   var line_number = 0
-  read_log(edit line_number) catch e {
+  io.reader_or_stdin(file?.path()).each_line(line => {
+    line_number += 1
+    handle(line)
+  }) catch e {
     return match e {
       NotUtf8(_) => report_bad_line(line_number, "it isn't UTF-8")
       json.Error(mistake) => report_bad_line(line_number, "{mistake}")
@@ -151,18 +154,14 @@ fn stamp_input(options: Options) -> u8 {
   claim if pass_line_on failed _ { result != 0 }
 
   default_uncertainty = geo.length(options.default_uncertainty)
-
-  // A bad line ends the run. If it were skipped and mended later, the lines after it would get
-  // other numbers in the next run.
   var book = Casebook(options.reach(), options.patch_window())
-  exit_code_of((edit line_number) => io.reader_or_stdin(options.file?.path()).each_line(line => {
+  read_log(options.file, line => {
     claim pass_line_on.calls.size == 1
     claim before pass_line_on(asked, passed, _) { identical(asked, old book) and passed == line }
     claim every pass_line_on(left, _, _) returned _ { identical(book, left) }
 
-    line_number += 1
     pass_line_on(edit book, line, default_uncertainty)
-  }))
+  })
 }
 
 // Returns the exit code.
@@ -175,13 +174,7 @@ fn list_work(options: Options) -> u8 {
 
   default_uncertainty = geo.length(options.default_uncertainty)
   var backlog = Backlog(options.reach(), options.patch_window())
-  exit_code = exit_code_of((edit line_number) => {
-    io.reader_or_stdin(options.file?.path()).each_line(line => {
-      line_number += 1
-      record_line(edit backlog, line, default_uncertainty)
-    })
-  })
-
+  exit_code = read_log(options.file, line => record_line(edit backlog, line, default_uncertainty))
   if exit_code != 0 { return exit_code }
   prove record_line never failed
 
@@ -203,12 +196,7 @@ spec fn questions_asked() -> Int {
   Casebook.report.calls.size + Casebook.repair_at.calls.size + Casebook.repair_of.calls.size
 }
 
-// The line can't be read, or is earlier than the one before it. Nothing else may stop a log.
-spec fn is_bad_line(bytes: [u8], previous_time: Moment) -> Bool {
-  bytes.utf8() is none
-    or (any lines.read(line, _) failed _ { line.bytes == bytes })
-    or any lines.read(line, _) returned entry { line.bytes == bytes and entry.time < previous_time }
-}
+spec fn was_refused() -> Bool { lines.read_raw failed _ or stamp_line failed _ }
 
 // A casebook gave this stamp when it was asked about the entry, at the entry's time.
 spec fn was_answered(entry: Entry, stamp: Stamp) -> Bool {

@@ -332,6 +332,7 @@ test "a damaged line is refused, or comes out as valid JSON" (position: u16, new
   index = Int(position) % line.size
   if new_byte is some(byte) { line[index] = byte } else { line.truncate(index) }
   var book = Casebook(Reach { max_radius: 5000, tolerance: 500 }, 24h)
-  output = stamp_line(edit book, line, 1000) catch _ { return }
+  read = (lines.read_raw(line, 1000) catch _ { return }) else return
+  output = stamp_line(edit book, read) catch _ { return }
   expect json.parse(output).at("case").int() == 1
 }
