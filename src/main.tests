@@ -324,15 +324,3 @@ test "a reader that goes away ends the tool with 141" with scenarios {
     expect process.wait_for_exit(1m) == 141
   })
 }
-
-// Changes one byte of a valid line, or cuts the line there.
-test "a damaged line is refused, or comes out as valid JSON" (position: u16, new_byte: u8?) {
-  members = `"uncertainty":7.5,"street":"Elm St","direction":"NB","divided":false`
-  var line = copy report("01-01", north(0), members).bytes
-  index = Int(position) % line.size
-  if new_byte is some(byte) { line[index] = byte } else { line.truncate(index) }
-  var book = Casebook(Reach { max_radius: 5000, tolerance: 500 }, 24h)
-  read = (lines.read_raw(line, 1000) catch _ { return }) else return
-  output = stamp_line(edit book, read) catch _ { return }
-  expect json.parse(output).at("case").int() == 1
-}

@@ -1,7 +1,9 @@
-// What the work list says of each stop, and their order.
+// Takes a log's lines into a backlog, and lists its stops in order.
 import json { Json, RawJson }
 import ./backlog { Backlog }
 import ./cases { is_open }
+import ./geo { Length }
+import ./lines
 import ./rules { are_on_opposite_sides, may_share_a_stop }
 import ./stops { Stop }
 
@@ -24,6 +26,22 @@ data Row {
 Row is Json { writes_null = true }
 
 data Listing { row: Row, first_report: Int }
+
+pub fn record_line(edit backlog: Backlog, raw_line: [u8], default_uncertainty: Length) {
+  claim if fails {
+    lines.is_bad_line(lines.after_marks(raw_line), old backlog.book.now)
+      or lines.read_wording failed _
+  }
+
+  line = lines.read_raw(raw_line, default_uncertainty) else return
+  backlog.advance_to(line.entry.time)
+  match line.entry.event {
+    :report(sighting, quoted_case) =>
+      backlog.report(sighting, lines.read_wording(line.text), quoted_case)
+    :repair_at(sighting) => backlog.repair_at(sighting, lines.read_wording(line.text))
+    :repair_of(number, position) => backlog.repair_of(number, position)
+  }
+}
 
 pub fn text(backlog: Backlog) -> Text {
   listings(backlog).map(listing => "{json.encode(listing.row)}\n").join("")
