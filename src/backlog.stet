@@ -1,10 +1,10 @@
 // A casebook, with what a work list needs to know of its cases and stamping doesn't.
 import json { RawJson }
 import ./cases { Casebook, Stamp, is_open }
-import ./holes { Position, Reach, Sighting }
 import ./lines { Wording }
 import ./places { PlaceMap }
 import ./rules { are_neighbors }
+import ./sightings { Position, Reach, Sighting }
 
 // A case's most precise location and its first street, as they were written.
 pub data Address { location: Position, lat: RawJson, lon: RawJson, street: RawJson? = none }
@@ -28,7 +28,7 @@ pub type Backlog {
 }
   claim every number: Int { @waiting.has(number) == is_open(@book.cases, number) }
   claim every number, case in @book.cases {
-    @addresses.get(number) is some(address) and address.location == case.hole.location()
+    @addresses.get(number) is some(address) and address.location == case.hole.location
   }
   claim every number, _ in @addresses { number <= @book.history.size }
   claim every number, position in @unvisited.positions {
@@ -63,7 +63,7 @@ pub fn Backlog.report(edit self, sighting: Sighting, wording: Wording, quoted_ca
   }
 
   Stamp { number, status } = @book.report(sighting, quoted_case)
-  update_address(edit @addresses, number, sighting, wording)
+  update_address(edit @addresses, number, @book.cases[number].hole.location, sighting, wording)
   edit waiting = @waiting.get_or_insert_by(number, () => Waiting {
     first_report: @reports_seen,
     since: wording.time,
@@ -80,7 +80,7 @@ pub fn Backlog.repair_at(edit self, sighting: Sighting, wording: Wording) {
   claim every Casebook.repair_at(_, _) returned stamp { stays_local(old self, self, stamp.number) }
 
   number = @book.repair_at(sighting).number
-  update_address(edit @addresses, number, sighting, wording)
+  update_address(edit @addresses, number, @book.cases[number].hole.location, sighting, wording)
   @waiting.swap_remove(number)
   visit(edit @unvisited, number, @book)
 }
@@ -146,9 +146,11 @@ fn visit(edit unvisited: PlaceMap, repaired: Int, book: Casebook) {
   }
 }
 
+// `location` is the case's, now that the sighting has been filed under it.
 fn update_address(
   edit addresses: Map<Int, Address>,
   number: Int,
+  location: Position,
   sighting: Sighting,
   wording: Wording,
 ) {
@@ -156,17 +158,16 @@ fn update_address(
     other == number or identical(addresses.get(other), (old addresses).get(other))
   }
 
-  claim addresses.get(number) is some(updated)
-    and updated.location == holes.more_precise((old addresses).get(number)?.location, sighting)
+  claim addresses.get(number) is some(updated) and updated.location == location
 
-  location = Position { point: sighting.point, uncertainty: sighting.uncertainty }
   edit address = addresses.get_or_insert_by(number, () => Address {
     location,
     lat: wording.lat,
     lon: wording.lon,
   })
 
-  if location.uncertainty < address.location.uncertainty {
+  // If the case has moved, it was this line that moved it.
+  if address.location != location {
     address = Address { ..address, location, lat: wording.lat, lon: wording.lon }
   }
 

@@ -1,4 +1,4 @@
-import ./samples { day, seen_at, usual_reach, worded }
+import ./samples { day, position_at, seen_at, usual_reach, worded }
 
 fn backlog_of(reports: [Sighting]) -> Backlog {
   var backlog = Backlog(usual_reach, 24h * 30)
@@ -34,7 +34,7 @@ test "only the reports since a case was last closed are waiting" {
 
 test "a repair that's too far away leaves the reports waiting" {
   var backlog = backlog_of([seen_at(0)])
-  backlog.repair_of(1, Position { point: seen_at(900).point, uncertainty: 0 })
+  backlog.repair_of(1, position_at(900, 0))
   expect backlog.waiting[1].reports == 1
 }
 

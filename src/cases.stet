@@ -1,7 +1,8 @@
 // The cases that are remembered, and the choice of a case for each report and repair.
 import ./grid { Cell, Grid }
-import ./holes { Hole, Position, Reach, Sighting }
+import ./holes { Hole }
 import ./rules { fits_with, is_too_far, may_share_a_case, most_precise_index, squared_gap }
+import ./sightings { Position, Reach, Sighting }
 
 pub type Status = new | repeat | possible_failed_patch | closed | forgotten | too_far | no_such_case
 pub data Stamp { number: Int, status: Status }
@@ -224,16 +225,17 @@ fn Casebook.nearest_fit(self, sighting: Sighting) -> Int? {
   claim (result is not none) == @has_fit(sighting)
   claim if result is some(number) { @is_nearest_fit(number, sighting) }
 
-  @grid.near(sighting.point)
+  point = sighting.position.point
+  @grid.near(point)
     .filter(number => @cases[number].hole.fits(sighting, @reach))
-    .min_by(number => (sighting.point.squared_distance(@cases[number].hole.best_point), number))
+    .min_by(number => (point.squared_distance(@cases[number].hole.location.point), number))
 }
 
 fn Casebook.start_case(edit self, sighting: Sighting) -> Int {
   @last_number += 1
   @history = proof_only(@history + [[sighting]])
   @cases[@last_number] = Case { hole: Hole(sighting) }
-  @grid.add(@last_number, sighting.point)
+  @grid.add(@last_number, sighting.position.point)
   @last_number
 }
 
@@ -277,7 +279,7 @@ spec fn Casebook.has_fit(self, sighting: Sighting) -> Bool {
 
 spec fn Casebook.squared_gap_to(self, number: Int, sighting: Sighting) -> Int {
   sightings = @history[number - 1]
-  squared_gap(sighting.point, sightings[most_precise_index(sightings)].point)
+  squared_gap(sighting.position.point, sightings[most_precise_index(sightings)].position.point)
 }
 
 // A tie goes to the older case, which has the lower number.
@@ -319,7 +321,7 @@ spec fn keeps_best_location(
   number: Int,
   seen: Sighting,
 ) -> Bool {
-  earlier = before.cases.get(number).map(case => case.hole.location())
+  earlier = before.cases.get(number).map(case => case.hole.location)
   after.cases.get(number) is some(case)
-    and case.hole.location() == holes.more_precise(earlier, seen)
+    and case.hole.location == rules.more_precise(earlier, seen.position)
 }

@@ -1,4 +1,4 @@
-import ./samples { day, seen_at, usual_reach }
+import ./samples { day, position_at, seen_at, usual_reach }
 
 fn new_book() -> Casebook {
   var book = Casebook(usual_reach, 24h * 30)
@@ -53,7 +53,7 @@ test "a closed case is forgotten after the window, and its number isn't used aga
   expect book.cases.size == 1
   book.advance_to(day(30) + 1us)
   expect book.cases.is_empty() and book.recent_repairs.is_empty()
-  expect book.grid.near(seen_at(0).point).is_empty()
+  expect book.grid.near(seen_at(0).position.point).is_empty()
   expect book.report(seen_at(0)) == Stamp { number: 2, status: :new }
 }
 
@@ -98,24 +98,19 @@ test "a repair can name its case" {
   expect book.repair_of(1, none) == Stamp { number: 1, status: :forgotten }
 }
 
-fn worked_at(position: Int, uncertainty: Int) -> Position {
-  sighting = seen_at(position, uncertainty)
-  Position { point: sighting.point, uncertainty: sighting.uncertainty }
-}
-
 test "a repair by number is measured from the most precise location, and doesn't move the case" {
   var book = new_book()
   for sighting in [seen_at(0, 40), seen_at(30, 2)] { _ = book.report(sighting) }
-  expect book.repair_of(1, worked_at(each(-24, 84), 1)).status == :too_far
-  expect book.repair_of(1, worked_at(each(-23, 83), 1)).status == :closed
+  expect book.repair_of(1, position_at(each(-24, 84), 1)).status == :too_far
+  expect book.repair_of(1, position_at(each(-23, 83), 1)).status == :closed
   expect book.report(seen_at(-23, 1)) == Stamp { number: 2, status: :new }
 }
 
 test "a repair by number is allowed the whole of both uncertainties" {
   var book = new_book()
   _ = book.report(seen_at(0, 5000))
-  expect book.repair_of(1, worked_at(8051, 3000)).status == :too_far
-  expect book.repair_of(1, worked_at(8050, 3000)).status == :closed
+  expect book.repair_of(1, position_at(8051, 3000)).status == :too_far
+  expect book.repair_of(1, position_at(8050, 3000)).status == :closed
 }
 
 test "a report joins the case that it quotes, though another is nearer or none fits" {

@@ -3,26 +3,15 @@ import ./geo { Length, Point }
 import ./points { PointSet }
 import ./rules { are_neighbors, fits_with, is_too_far, may_share_a_case, most_precise_index }
 import ./sides { Side }
+import ./sightings { Position, Reach, Sighting }
 import ./streets { Street }
-
-// Where one line of input says that a hole is.
-pub data Sighting { point: Point, uncertainty: Length, street: Street?, side: Side? }
-
-// A place with no street or side, such as where a repair by number says that the crew worked.
-pub data Position { point: Point, uncertainty: Length }
-
-pub data Reach {
-  max_radius: Length,  // from a hole's first location
-  tolerance: Length,   // added to the uncertainties of two sightings
-}
 
 pub type Hole {
   pub readonly first_point: Point,
 
-  // These are from the most precise sighting, so that a vague first report doesn't go on attracting
+  // This is from the most precise sighting, so that a vague first report doesn't go on attracting
   // reports of other holes.
-  pub readonly best_point: Point,
-  pub readonly uncertainty: Length,
+  pub readonly location: Position,
 
   // Every point is kept, or a precise sighting could pull the hole away from its earlier ones.
   points: PointSet,
@@ -35,12 +24,11 @@ pub type Hole {
 
   pub readonly sightings: ProofOnly<List<Sighting>>,
 }
-  claim @sightings.size > 0 and @sightings[0].point == @first_point
-  claim @sightings[most_precise_index(@sightings)].point == @best_point
-  claim @sightings[most_precise_index(@sightings)].uncertainty == @uncertainty
+  claim @sightings.size > 0 and @sightings[0].position.point == @first_point
+  claim @sightings[most_precise_index(@sightings)].position == @location
 
   // The points, sides and names say all that the sightings do, and no more.
-  claim @points.members == @sightings.map(sighting => sighting.point)
+  claim @points.members == @sightings.map(sighting => sighting.position.point)
   claim every side in @sides {
     any sighting in @sightings { sighting.side == side }
   }
@@ -55,13 +43,12 @@ pub type Hole {
   }
 
 pub fn Hole.new(first: Sighting) -> Hole {
-  claim result.sightings == [first] and result.first_point == first.point
+  claim result.sightings == [first] and result.first_point == first.position.point
 
   Hole {
-    first_point: first.point,
-    best_point: first.point,
-    uncertainty: first.uncertainty,
-    points: PointSet(first.point),
+    first_point: first.position.point,
+    location: first.position,
+    points: PointSet(first.position.point),
     names: if first.street is some(name) { [name] } else { [] },
     sides: if first.side is some(side) { [side] } else { [] },
     sightings: proof_only([first]),
@@ -75,7 +62,7 @@ pub fn Hole.fits(self, sighting: Sighting, reach: Reach) -> Bool {
   }
 
   proof rules.only_the_next_needs_checking(@sightings, sighting, reach.max_radius)
-  sighting.point.is_within(reach.max_radius, @first_point)
+  sighting.position.point.is_within(reach.max_radius, @first_point)
     and @is_near(sighting, reach.tolerance)
     and not @is_contradicted_by(sighting)
 }
@@ -87,7 +74,7 @@ pub fn Hole.admits(self, sighting: Sighting, max_radius: Length) -> Bool {
   }
 
   proof rules.only_the_next_needs_checking(@sightings, sighting, max_radius)
-  sighting.point.is_within(max_radius, @first_point) and not @is_contradicted_by(sighting)
+  sighting.position.point.is_within(max_radius, @first_point) and not @is_contradicted_by(sighting)
 }
 
 fn Hole.is_contradicted_by(self, sighting: Sighting) -> Bool {
@@ -104,23 +91,19 @@ fn Hole.is_on_another_street_than(self, name: Street) -> Bool {
 fn Hole.is_across_from(self, side: Side) -> Bool { @sides.any(seen => seen.is_across_from(side)) }
 
 fn Hole.is_near(self, sighting: Sighting, tolerance: Length) -> Bool {
-  sighting.point.is_within(@uncertainty + sighting.uncertainty + tolerance, @best_point)
-    or @points.has_within(tolerance, sighting.point)
+  sighting.position.is_near(@location, tolerance)
+    or @points.has_within(tolerance, sighting.position.point)
 }
 
 pub fn Hole.could_be_at(self, position: Position, max_radius: Length) -> Bool {
   claim result == not is_too_far(@sightings, position, max_radius)
 
-  position.point.is_within(@uncertainty + position.uncertainty + max_radius, @best_point)
-}
-
-pub fn Hole.location(self) -> Position {
-  Position { point: @best_point, uncertainty: @uncertainty }
+  position.is_near(@location, max_radius)
 }
 
 // The work list measures from this, or one very vague case would be close to a whole district.
 pub fn Hole.capped_location(self, max_radius: Length) -> Position {
-  Position { point: @best_point, uncertainty: min(@uncertainty, 2 * max_radius) }
+  Position { ..@location, uncertainty: min(@location.uncertainty, 2 * max_radius) }
 }
 
 pub fn Hole.may_share_a_stop_with(self, other: Hole, reach: Reach) -> Bool {
@@ -138,9 +121,7 @@ pub fn Hole.is_neighbor_of(self, other: Hole, max_radius: Length) -> Bool {
 fn Hole.is_close_to(self, other: Hole, margin: Length, max_radius: Length) -> Bool {
   claim result == rules.are_close(@sightings, other.sightings, margin, max_radius)
 
-  ours = @capped_location(max_radius)
-  theirs = other.capped_location(max_radius)
-  theirs.point.is_within(ours.uncertainty + theirs.uncertainty + margin, ours.point)
+  other.capped_location(max_radius).is_near(@capped_location(max_radius), margin)
     and not other.sides.any(side => @is_across_from(side))
     and not other.names.any(name => @is_on_another_street_than(name))
 }
@@ -149,17 +130,8 @@ pub fn Hole.add(edit self, sighting: Sighting) {
   claim @sightings == old @sightings + [sighting] and @first_point == old @first_point
 
   @sightings = proof_only(@sightings + [sighting])
-  if sighting.uncertainty < @uncertainty {
-    @best_point = sighting.point
-    @uncertainty = sighting.uncertainty
-  }
-
-  @points.add(sighting.point)
+  if sighting.position.uncertainty < @location.uncertainty { @location = sighting.position }
+  @points.add(sighting.position.point)
   if sighting.street is some(name) { @names.push_unique(name) }
   if sighting.side is some(side) { @sides.push_unique(side) }
-}
-
-pub spec fn more_precise(earlier: Position?, next: Sighting) -> Position {
-  if earlier is some(location) and location.uncertainty <= next.uncertainty { return location }
-  Position { point: next.point, uncertainty: next.uncertainty }
 }

@@ -3,8 +3,8 @@ import json { Json, RawJson }
 import time
 import ./cases { Stamp, Status }
 import ./geo { Latitude, Length, Longitude, Meters, Point }
-import ./holes { Position, Sighting }
 import ./sides { Direction, Side }
+import ./sightings { Position, Sighting }
 import ./streets { Street }
 
 pub type Event =
@@ -139,9 +139,9 @@ fn read_optional_position(object: json.Node, default_uncertainty: Length) -> Pos
 }
 
 fn read_sighting(object: json.Node, default_uncertainty: Length) -> Sighting {
-  Position { point, uncertainty } = read_position(object, default_uncertainty)
+  position = read_position(object, default_uncertainty)
   street = Street.read(object.at("street").opt_text() else "")
-  Sighting { point, uncertainty, street, side: read_side(object) }
+  Sighting { position, street, side: read_side(object) }
 }
 
 // A direction that can't be read is refused. Ignoring it would let the report cross the road.

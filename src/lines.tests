@@ -14,17 +14,15 @@ fn problem(line: Str) -> Text {
 
 test "a report needs only a time and a position" {
   nothing = each("", `,"uncertainty":null,"street":"","direction":" ","divided":null`)
+  position = Position { point: Point.at(45.0, -93.5), uncertainty: 1000 }
   expect read("{start}{nothing}}", 1000) == Entry {
     time: Moment.epoch(),
-    event: :report(
-      Sighting { point: Point.at(45.0, -93.5), uncertainty: 1000, street: none, side: none },
-      none,
-    ),
+    event: :report(Sighting { position, street: none, side: none }, none),
   }
 }
 
 test "the optional fields are read" {
-  expect sighting_with(`,"uncertainty":2.5`).uncertainty == 250
+  expect sighting_with(`,"uncertainty":2.5`).position.uncertainty == 250
   expect sighting_with(`,"street":"Main St"`).street is some(street)
     and street == Street.read("Main St")
   expect sighting_with(`,"direction":"SB"`).side == Side { direction: :south, is_divided: true }

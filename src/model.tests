@@ -4,9 +4,9 @@ import random
 import ./backlog { Backlog }
 import ./cases { Casebook, Stamp, Status }
 import ./geo { Point }
-import ./holes { Position, Reach, Sighting }
 import ./samples { day, worded }
 import ./sides { Direction, Side }
+import ./sightings { Position, Reach, Sighting }
 import ./streets { Street }
 import ./work_list
 
@@ -36,14 +36,15 @@ const compass_spellings: List<List<Text>> = [
   ["NW", "N.W.", "Northwest", "North-West"],
 ]
 
-data Line { point: Point, uncertainty: Int, street: Name?, side: Side? }
+data Line { position: Position, street: Name?, side: Side? }
 data History { sightings: List<Line> = [], repair_days: List<Int> = [], is_open: Bool = true }
 data Model { reach: Reach, today: Int = 0, histories: List<History> = [] }
 
 fn square(n: Int) -> Int { n * n }
 
 fn squared_gap(a: Line, b: Line) -> Int {
-  square(a.point.x - b.point.x) + square(a.point.y - b.point.y) + square(a.point.z - b.point.z)
+  (one, other) = (a.position.point, b.position.point)
+  square(one.x - other.x) + square(one.y - other.y) + square(one.z - other.z)
 }
 
 fn clash(a: Size?, b: Size?) -> Bool { a is not none and b is not none and a != b }
@@ -61,7 +62,9 @@ fn contradict(a: Line, b: Line) -> Bool {
   false
 }
 
-fn History.most_precise(self) -> Line { @sightings.sorted_by(sighting => sighting.uncertainty)[0] }
+fn History.most_precise(self) -> Line {
+  @sightings.sorted_by(sighting => sighting.position.uncertainty)[0]
+}
 
 fn History.was_just_repaired(self, today: Int) -> Bool {
   @repair_days.any(repaired => today <= repaired + patch_days)
@@ -76,7 +79,8 @@ fn Model.file(edit self, sighting: Line, quoted_case: Int? = none) -> Int {
     best = history.most_precise()
     gap = squared_gap(best, sighting)
     if not history.is_remembered(@today) { continue }
-    is_near_best = gap <= square(best.uncertainty + sighting.uncertainty + @reach.tolerance)
+    is_near_best =
+      gap <= square(best.position.uncertainty + sighting.position.uncertainty + @reach.tolerance)
     least_gap = history.sightings.map(earlier => squared_gap(earlier, sighting)).sorted()[0]
     is_quoted = quoted_case == index + 1
     if not is_quoted and not is_near_best and least_gap > square(@reach.tolerance) { continue }
@@ -108,7 +112,7 @@ fn Model.repair(edit self, index: Int, worked_at: Line? = none) -> Stamp {
   best = history.most_precise()
   if worked_at is some(line)
       and squared_gap(best, line)
-        > square(best.uncertainty + line.uncertainty + @reach.max_radius) {
+        > square(best.position.uncertainty + line.position.uncertainty + @reach.max_radius) {
     return Stamp { number: index + 1, status: :too_far }
   }
 
@@ -139,13 +143,14 @@ fn any_spelling(edit rng: random.Rng, street: Name?) -> Text {
 // Whole numbers in a small space make ties and exact limits common.
 fn any_line(edit rng: random.Rng, spread: Int, usual_base: Size) -> Line {
   side = Side { direction: Direction.all[rng.below(8)], is_divided: rng.below(2) == 0 }
+  point = Point {
+    x: rng.below(2 * spread + 1) - spread,
+    y: rng.below(2 * spread + 1) - spread,
+    z: rng.below(2 * spread + 1) - spread,
+  }
+
   Line {
-    point: Point {
-      x: rng.below(2 * spread + 1) - spread,
-      y: rng.below(2 * spread + 1) - spread,
-      z: rng.below(2 * spread + 1) - spread,
-    },
-    uncertainty: rng.below(6),
+    position: Position { point, uncertainty: rng.below(6) },
     street: if rng.below(3) == 0 { none } else { any_name(edit rng, usual_base) },
     side: if rng.below(3) == 0 { none } else { side },
   }
@@ -166,7 +171,7 @@ fn Model.any_quote(self, edit rng: random.Rng, line: Line) -> Int? {
 
 fn as_read(edit rng: random.Rng, line: Line) -> Sighting {
   street = Street.read(any_spelling(edit rng, line.street))
-  Sighting { point: line.point, uncertainty: line.uncertainty, street, side: line.side }
+  Sighting { position: line.position, street, side: line.side }
 }
 
 test "two names agree, however they're written, unless a part of them differs" (seed: u16) {
@@ -204,8 +209,7 @@ test "the casebook agrees with the model" (seed: u16) {
         if rng.below(2) == 0 {
           expect book.repair_of(index + 1, none) == model.repair(index)
         } else {
-          position = Position { point: line.point, uncertainty: line.uncertainty }
-          expect book.repair_of(index + 1, position) == model.repair(index, worked_at: line)
+          expect book.repair_of(index + 1, line.position) == model.repair(index, worked_at: line)
         }
       }
       2 | 3 if has_quotes => {
@@ -226,7 +230,8 @@ fn Model.best(self, number: Int) -> Line { @histories[number - 1].most_precise()
 fn Model.numbers(self) -> List<Int> { List.filled_by(@histories.size, index => index + 1) }
 
 fn Model.are_close(self, a: Int, b: Int, margin: Int) -> Bool {
-  limit = [a, b].sum(number => min(@best(number).uncertainty, 2 * @reach.max_radius)) + margin
+  limit =
+    [a, b].sum(number => min(@best(number).position.uncertainty, 2 * @reach.max_radius)) + margin
   (ours, theirs) = (@histories[a - 1].sightings, @histories[b - 1].sightings)
   squared_gap(@best(a), @best(b)) <= square(limit)
     and not ours.any(one => theirs.any(other => contradict(one, other)))
@@ -235,7 +240,7 @@ fn Model.are_close(self, a: Int, b: Int, margin: Int) -> Bool {
 fn Model.stops(self) -> List<List<Int>> {
   open = @numbers().filter(number => @histories[number - 1].is_open)
   var stops = List<List<Int>>()
-  for number in open.sorted_by(number => @best(number).uncertainty) {
+  for number in open.sorted_by(number => @best(number).position.uncertainty) {
     var choices = List<(Int, Int)>()
     for index, stop in stops {
       if not stop.all(other => @are_close(number, other, @reach.tolerance)) { continue }
@@ -290,8 +295,9 @@ fn Model.row_for(self, stop: [Int], log: [Logged]) -> (Int, Int, Int, Text) {
     (2, "open")
   }
 
+  meters = (best.position.uncertainty + 99) / 100
   text = "\{\"cases\":[{stop.sorted().map(number => "{number}").join(",")}],"
-    + "\"lat\":{located_by},\"lon\":{located_by},\"uncertainty\":{(best.uncertainty + 99) / 100},"
+    + "\"lat\":{located_by},\"lon\":{located_by},\"uncertainty\":{meters},"
     + "\"street\":{street},\"direction\":{direction},"
     + "\"reports\":{waiting.size},\"since\":{waiting[0]},\"status\":\"{status}\"}\n"
   (rank, -waiting.size, waiting[0], text)
@@ -312,13 +318,13 @@ test "the work list agrees with the model" (seed: u16) {
     if rng.below(8) == 0 { model.today += rng.below(4) }
     backlog.advance_to(day(model.today))
     var line = any_line(edit rng, spread, usual_base)
-    if rng.below(12) == 0 { line.uncertainty = 50 * rng.below(5) }
+    if rng.below(12) == 0 { line.position.uncertainty = 50 * rng.below(5) }
     sighting = as_read(edit rng, line)
     is_repair = rng.below(3) == 0
     is_by_number = is_repair and rng.below(2) == 0
     stamp = if is_by_number {
       index = model.any_index(edit rng)
-      backlog.repair_of(index + 1, Position { point: line.point, uncertainty: line.uncertainty })
+      backlog.repair_of(index + 1, line.position)
       model.repair(index, worked_at: line)
     } else if is_repair {
       backlog.repair_at(sighting, worded(log.size))

@@ -1,7 +1,7 @@
 // The command line. The comments in Options are what `--help` prints.
 import cli
 import ./geo { Meters }
-import ./holes { Reach }
+import ./sightings { Reach }
 
 // Adds a case number to each pothole report, so that reports of the same hole share one.
 pub data Options {

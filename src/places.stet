@@ -2,8 +2,8 @@
 // won't do, since the vaguest place that the options allow would set the size of every cell.
 import ./boxes { Bounds, Cube, Width, cube_at, widest_cube }
 import ./geo { Length }
-import ./holes { Position }
 import ./rules { are_within }
+import ./sightings { Position }
 
 const places_per_node = 8
 
@@ -99,12 +99,11 @@ fn PlaceSet.collect_near(self, center: Position, margin: Length, edit found: Lis
     found.has(place) == ((old found).has(place) or (@has(place) and is_near(place, center, margin)))
   }
 
-  radius = center.uncertainty + margin
   for place in @own {
-    Position { point, uncertainty } = place.position
-    if center.point.is_within(radius + uncertainty, point) { found.push(place) }
+    if center.is_near(place.position, margin) { found.push(place) }
   }
 
+  radius = center.uncertainty + margin
   for branch in @branches {
     if branch.bounds.is_within(radius + branch.max_uncertainty, center.point) {
       branch.places.collect_near(center, margin, edit found)

@@ -1,7 +1,7 @@
 // Which lines may share a case number, and which have to. Only claims use this, and it calls none
 // of the code that it judges.
 import ./geo { Point }
-import ./holes { Position, Reach, Sighting }
+import ./sightings { Position, Reach, Sighting }
 import ./streets { Street }
 
 pub spec fn squared_gap(a: Point, b: Point) -> Int {
@@ -38,7 +38,7 @@ pub spec fn are_on_different_streets(a: Sighting, b: Sighting) -> Bool {
 
 pub spec fn may_share_a_case(sightings: [Sighting], max_radius: Int) -> Bool {
   every a in sightings {
-    are_within(max_radius, a.point, sightings[0].point) and every b in sightings {
+    are_within(max_radius, a.position.point, sightings[0].position.point) and every b in sightings {
       not are_on_opposite_sides(a, b) and not are_on_different_streets(a, b)
     }
   }
@@ -54,34 +54,48 @@ pub proof fn only_the_next_needs_checking(sightings: [Sighting], next: Sighting,
   require sightings.size > 0
   claim if may_share_a_case(sightings, max_radius) {
     may_share_a_case(sightings + [next], max_radius)
-      == (are_within(max_radius, next.point, sightings[0].point)
+      == (are_within(max_radius, next.position.point, sightings[0].position.point)
         and not contradicts_any(sightings, next))
   }
 
   prove not are_on_different_streets(next, next) and not are_on_opposite_sides(next, next)
 }
 
-// The position of the sighting with the least uncertainty, or of the earliest in a tie.
+// The index of the sighting with the least uncertainty, or of the earliest in a tie.
 pub spec fn most_precise_index(sightings: [Sighting]) -> Int {
   claim if sightings.size > 0 {
     0 <= result < sightings.size
-      and (every other in sightings { sightings[result].uncertainty <= other.uncertainty })
-      and every i in 0..result { sightings[result].uncertainty < sightings[i].uncertainty }
+      and (every other in sightings {
+        sightings[result].position.uncertainty <= other.position.uncertainty
+      })
+      and every i in 0..result {
+        sightings[result].position.uncertainty < sightings[i].position.uncertainty
+      }
   }
 
   last = sightings.size - 1
   if last <= 0 { return 0 }
   best = most_precise_index(sightings[..last])
-  if sightings[last].uncertainty < sightings[best].uncertainty { last } else { best }
+  if sightings[last].position.uncertainty < sightings[best].position.uncertainty {
+    last
+  } else {
+    best
+  }
+}
+
+pub spec fn more_precise(earlier: Position?, next: Position) -> Position {
+  if earlier is some(location) and location.uncertainty <= next.uncertainty { return location }
+  next
 }
 
 // README.md's four conditions for a line to fit a case that has these lines.
 pub spec fn fits_with(sightings: [Sighting], next: Sighting, reach: Reach) -> Bool {
   if sightings.size == 0 { return false }
-  best = sightings[most_precise_index(sightings)]
-  are_within(reach.max_radius, next.point, sightings[0].point)
-    and (are_within(best.uncertainty + next.uncertainty + reach.tolerance, next.point, best.point)
-      or any earlier in sightings { are_within(reach.tolerance, next.point, earlier.point) })
+  best = sightings[most_precise_index(sightings)].position
+  Position { point, uncertainty } = next.position
+  are_within(reach.max_radius, point, sightings[0].position.point)
+    and (are_within(best.uncertainty + uncertainty + reach.tolerance, point, best.point)
+      or any earlier in sightings { are_within(reach.tolerance, point, earlier.position.point) })
     and (every earlier in sightings { not are_on_different_streets(earlier, next) })
     and every earlier in sightings { not are_on_opposite_sides(earlier, next) }
 }
@@ -89,7 +103,7 @@ pub spec fn fits_with(sightings: [Sighting], next: Sighting, reach: Reach) -> Bo
 // Whether a repair at this position can't be of the case that has these lines.
 pub spec fn is_too_far(sightings: [Sighting], repair: Position, max_radius: Int) -> Bool {
   if sightings.size == 0 { return true }
-  best = sightings[most_precise_index(sightings)]
+  best = sightings[most_precise_index(sightings)].position
   not are_within(best.uncertainty + repair.uncertainty + max_radius, repair.point, best.point)
 }
 
@@ -105,8 +119,8 @@ pub spec fn are_neighbors(ours: [Sighting], theirs: [Sighting], max_radius: Int)
 
 pub spec fn are_close(ours: [Sighting], theirs: [Sighting], margin: Int, max_radius: Int) -> Bool {
   if ours.size == 0 or theirs.size == 0 { return false }
-  one = ours[most_precise_index(ours)]
-  other = theirs[most_precise_index(theirs)]
+  one = ours[most_precise_index(ours)].position
+  other = theirs[most_precise_index(theirs)].position
   uncertainties = min(one.uncertainty, 2 * max_radius) + min(other.uncertainty, 2 * max_radius)
   are_within(uncertainties + margin, other.point, one.point) and every a in ours {
     every b in theirs {
@@ -118,7 +132,11 @@ pub spec fn are_close(ours: [Sighting], theirs: [Sighting], margin: Int, max_rad
 // However vague they are, these cases' most precise locations are no farther apart than this.
 pub spec fn lie_within(radius: Int, ours: [Sighting], theirs: [Sighting]) -> Bool {
   if ours.size == 0 or theirs.size == 0 { return false }
-  are_within(radius, ours[most_precise_index(ours)].point, theirs[most_precise_index(theirs)].point)
+  are_within(
+    radius,
+    ours[most_precise_index(ours)].position.point,
+    theirs[most_precise_index(theirs)].position.point,
+  )
 }
 
 pub proof fn sharing_a_stop_is_mutual(ours: [Sighting], theirs: [Sighting], reach: Reach) {

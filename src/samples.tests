@@ -1,26 +1,29 @@
 // Sightings along one straight road, and their times, for the tests of single modules.
 import json
 import ./geo { Point }
-import ./holes { Reach, Sighting }
 import ./lines { Wording }
 import ./sides { Direction, Side }
+import ./sightings { Position, Reach, Sighting }
 import ./streets { Street }
 
 pub const usual_reach = Reach { max_radius: 5000, tolerance: 500 }
 
 pub fn day(n: Int) -> Moment { Moment.epoch() + 24h * n }
 
-// The position and the uncertainty are in meters.
+// Both are in meters.
+pub fn position_at(along: Int, uncertainty: Int) -> Position {
+  Position { point: Point { x: along * 100, y: 0, z: 0 }, uncertainty: uncertainty * 100 }
+}
+
 pub fn seen_at(
-  position: Int,
+  along: Int,
   uncertainty: Int = 10,
   street: Str = "",
   going: Direction? = none,
   is_divided: Bool = true,
 ) -> Sighting {
   Sighting {
-    point: Point { x: position * 100, y: 0, z: 0 },
-    uncertainty: uncertainty * 100,
+    position: position_at(along, uncertainty),
     street: Street.read(street),
     side: going.map(direction => Side { direction, is_divided }),
   }

@@ -1,8 +1,9 @@
 // Groups the open cases that could be one hole, so that a crew goes there once.
 import ./cases { Case, is_open }
-import ./holes { Hole, Reach }
+import ./holes { Hole }
 import ./places { Place, PlaceSet }
 import ./rules { may_share_a_stop, squared_gap }
+import ./sightings { Reach }
 
 // The numbers of a stop's cases, in the order that they entered it.
 pub type Stop = List<Int> where it.size > 0
@@ -54,7 +55,7 @@ fn open_cases_by_precision(cases: Map<Int, Case>) -> List<Int> {
     cases.keys().count_of(number) == if cases.has(number) { 1 } else { 0 }
   }
 
-  numbers.sorted_by(number => (cases[number].hole.uncertainty, number))
+  numbers.sorted_by(number => (cases[number].hole.location.uncertainty, number))
 }
 
 fn find_stop_for(
@@ -74,8 +75,8 @@ fn find_stop_for(
   claim every other, stop in stops {
     if may_join(hole, stop, cases, reach) {
       result is some(at)
-        and (squared_gap(hole.best_point, cases[stops[at][0]].hole.best_point), at)
-          <= (squared_gap(hole.best_point, cases[stop[0]].hole.best_point), other)
+        and (squared_gap(hole.location.point, cases[stops[at][0]].hole.location.point), at)
+          <= (squared_gap(hole.location.point, cases[stop[0]].hole.location.point), other)
     }
   }
 
@@ -102,11 +103,11 @@ fn find_stop_for(
   }
 
   prove every place in choices {
-    place.position.point == cases[stops[place.number][0]].hole.best_point
+    place.position.point == cases[stops[place.number][0]].hole.location.point
   }
 
   choices
-    .min_by(place => (hole.best_point.squared_distance(place.position.point), place.number))
+    .min_by(place => (hole.location.point.squared_distance(place.position.point), place.number))
     .map(place => place.number)
 }
 

@@ -1,5 +1,5 @@
-import ./holes { Sighting }
 import ./samples { seen_at, usual_reach }
+import ./sightings { Sighting }
 
 // Each sighting is a case of its own, numbered from 1.
 fn stops_for(sightings: [Sighting], closed: Int? = none) -> List<Stop> {
