@@ -1,9 +1,9 @@
 // A casebook, with what a work list needs to know of its cases and stamping doesn't.
 import json { RawJson }
-import ./cases { Casebook, Stamp, is_open }
+import ./cases { Casebook, Stamp, is_open, lines_of }
 import ./lines { Wording }
 import ./places { PlaceMap }
-import ./rules { are_neighbors }
+import ./rules { farthest_neighbor, lie_within }
 import ./sightings { Position, Reach, Sighting }
 
 // A case's most precise location and its first street, as they were written.
@@ -24,14 +24,14 @@ pub type Backlog {
   pub readonly reports_seen: Int = 0,
 
   // The open cases that haven't been passed by. The others needn't be found by each later repair.
-  unvisited: PlaceMap = PlaceMap(),
+  not_passed_by: PlaceMap = PlaceMap(),
 }
   claim every number: Int { @waiting.has(number) == is_open(@book.cases, number) }
   claim every number, case in @book.cases {
     @addresses.get(number) is some(address) and address.location == case.hole.location
   }
   claim every number, _ in @addresses { number <= @book.history.size }
-  claim every number, position in @unvisited.positions {
+  claim every number, position in @not_passed_by.positions {
     @waiting.has(number) and is_located_at(position, number, @book)
   }
 
@@ -40,7 +40,7 @@ pub fn Backlog.new(reach: Reach, patch_window: Duration) -> Backlog {
 }
 
 pub fn Backlog.advance_to(edit self, time: Moment) {
-  claim identical(@waiting, old @waiting) and identical(@unvisited, old @unvisited)
+  claim identical(@waiting, old @waiting) and identical(@not_passed_by, old @not_passed_by)
 
   @book.advance_to(time)
   drop_forgotten(edit @addresses, @book)
@@ -63,7 +63,8 @@ pub fn Backlog.report(edit self, sighting: Sighting, wording: Wording, quoted_ca
   }
 
   Stamp { number, status } = @book.report(sighting, quoted_case)
-  update_address(edit @addresses, number, @book.cases[number].hole.location, sighting, wording)
+  hole = @book.cases[number].hole
+  update_address(edit @addresses, number, hole.location, sighting, wording)
   edit waiting = @waiting.get_or_insert_by(number, () => Waiting {
     first_report: @reports_seen,
     since: wording.time,
@@ -72,77 +73,77 @@ pub fn Backlog.report(edit self, sighting: Sighting, wording: Wording, quoted_ca
   waiting.reports += 1
   if status == :possible_failed_patch { waiting.has_failed_patch = true }
   @reports_seen += 1
-  @unvisited.put(number, @book.cases[number].hole.capped_location(@book.reach.max_radius))
+  @not_passed_by.put(number, hole.capped_location(@book.reach))
 }
 
 pub fn Backlog.repair_at(edit self, sighting: Sighting, wording: Wording) {
   claim any Casebook.repair_at(_, _) returned stamp { follows_repair(old self, self, stamp) }
-  claim every Casebook.repair_at(_, _) returned stamp { stays_local(old self, self, stamp.number) }
+  claim every Casebook.repair_at(_, _) returned stamp {
+    passes_by_nothing_far(old self, self, stamp.number)
+  }
 
   number = @book.repair_at(sighting).number
   update_address(edit @addresses, number, @book.cases[number].hole.location, sighting, wording)
   @waiting.swap_remove(number)
-  visit(edit @unvisited, number, @book)
+  pass_by_neighbors(edit @not_passed_by, number, @book)
 }
 
 pub fn Backlog.repair_of(edit self, number: Int, position: Position?) {
   claim any Casebook.repair_of(_, _, _) returned stamp { follows_repair(old self, self, stamp) }
-  claim stays_local(old self, self, number)
+  claim passes_by_nothing_far(old self, self, number)
 
   // A mistyped number leaves no trace, even for the hole that gets it later.
   claim if not (1 <= number <= old @book.history.size) { identical(self, old self) }
 
   if @book.repair_of(number, position).status != :closed { return }
   @waiting.swap_remove(number)
-  visit(edit @unvisited, number, @book)
+  pass_by_neighbors(edit @not_passed_by, number, @book)
 }
 
 pub fn Backlog.is_passed_by(self, number: Int) -> Bool {
-  @waiting.has(number) and not @unvisited.positions.has(number)
+  @waiting.has(number) and not @not_passed_by.positions.has(number)
 }
 
-// A crew that repairs a case passes by its neighbors.
-fn visit(edit unvisited: PlaceMap, repaired: Int, book: Casebook) {
+fn pass_by_neighbors(edit not_passed_by: PlaceMap, repaired: Int, book: Casebook) {
   proved require book.cases.has(repaired)
-  proved require every number, position in unvisited.positions {
+  proved require every number, position in not_passed_by.positions {
     number == repaired or is_located_at(position, number, book)
   }
 
   claim every number: Int {
-    unvisited.positions.get(number)
-      == if number == repaired or is_neighbor(repaired, number, book) {
+    not_passed_by.positions.get(number)
+      == if number == repaired or are_neighbors(repaired, number, book) {
         none
       } else {
-        (old unvisited).positions.get(number)
+        (old not_passed_by).positions.get(number)
       }
   }
 
-  unvisited.remove(repaired)
+  not_passed_by.remove(repaired)
   hole = book.cases[repaired].hole
-  max_radius = book.reach.max_radius
-  neighbors = unvisited.places.near(hole.capped_location(max_radius), max_radius)
+  neighbors = not_passed_by.places.near(hole.capped_location(book.reach), book.reach.max_radius)
     .map(place => place.number)
-    .filter(number => hole.is_neighbor_of(book.cases[number].hole, max_radius))
-  prove every number, position in unvisited.positions {
-    unvisited.places.has(places.Place { number, position })
+    .filter(number => hole.is_neighbor_of(book.cases[number].hole, book.reach))
+  prove every number, position in not_passed_by.positions {
+    not_passed_by.places.has(places.Place { number, position })
   }
 
   prove every number: Int {
     neighbors.has(number)
-      == (unvisited.positions.has(number) and is_neighbor(repaired, number, book))
+      == (not_passed_by.positions.has(number) and are_neighbors(repaired, number, book))
   }
 
   for at, number in neighbors {
     invariant every other: Int {
-      unvisited.positions.get(other)
+      not_passed_by.positions.get(other)
         == if other == repaired or neighbors[..at].has(other) {
           none
         } else {
-          (old unvisited).positions.get(other)
+          (old not_passed_by).positions.get(other)
         }
     }
 
-    unvisited.remove(number)
+    not_passed_by.remove(number)
   }
 }
 
@@ -177,14 +178,11 @@ fn update_address(
 // The rest are terms for the claims above.
 
 spec fn is_located_at(position: Position, number: Int, book: Casebook) -> Bool {
-  book.cases.get(number) is some(case)
-    and case.hole.capped_location(book.reach.max_radius) == position
+  book.cases.get(number) is some(case) and case.hole.capped_location(book.reach) == position
 }
 
-spec fn is_neighbor(one: Int, other: Int, book: Casebook) -> Bool {
-  book.cases.get(one) is some(a)
-    and book.cases.get(other) is some(b)
-    and are_neighbors(a.hole.sightings, b.hole.sightings, book.reach.max_radius)
+spec fn are_neighbors(one: Int, other: Int, book: Casebook) -> Bool {
+  rules.are_neighbors(lines_of(book.cases, one), lines_of(book.cases, other), book.reach)
 }
 
 pub spec fn Backlog.waiting_reports(self, number: Int) -> Int {
@@ -214,7 +212,7 @@ pub spec fn follows_repair(before: Backlog, after: Backlog, stamp: Stamp) -> Boo
       not after.waiting.has(number)
     } else {
       is_passed_now =
-        is_closed and after.waiting.has(number) and is_neighbor(stamp.number, number, after.book)
+        is_closed and after.waiting.has(number) and are_neighbors(stamp.number, number, after.book)
       identical(after.waiting.get(number), before.waiting.get(number))
         and after.is_passed_by(number) == (before.is_passed_by(number) or is_passed_now)
     }
@@ -222,12 +220,11 @@ pub spec fn follows_repair(before: Backlog, after: Backlog, stamp: Stamp) -> Boo
 }
 
 // No case is so vague that a repair can pass by a hole in another district.
-pub spec fn stays_local(before: Backlog, after: Backlog, repaired: Int) -> Bool {
+pub spec fn passes_by_nothing_far(before: Backlog, after: Backlog, repaired: Int) -> Bool {
+  (cases, reach) = (after.book.cases, after.book.reach)
   every number: Int {
     if after.is_passed_by(number) and not before.is_passed_by(number) {
-      after.book.cases.get(repaired) is some(a)
-        and after.book.cases.get(number) is some(b)
-        and rules.lie_within(5 * after.book.reach.max_radius, a.hole.sightings, b.hole.sightings)
+      lie_within(farthest_neighbor(reach), lines_of(cases, repaired), lines_of(cases, number))
     }
   }
 }

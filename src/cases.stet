@@ -245,6 +245,11 @@ pub spec fn is_open(cases: Map<Int, Case>, number: Int) -> Bool {
   cases.get(number) is some(case) and case.is_open
 }
 
+// A case that isn't remembered has none.
+pub spec fn lines_of(cases: Map<Int, Case>, number: Int) -> [Sighting] {
+  if cases.get(number) is some(case) { case.hole.sightings } else { [] }
+}
+
 spec fn is_in_order(repairs: [Repair], now: Moment) -> Bool {
   every j in 0..repairs.size {
     repairs[j].time <= now and every i in 0..j { repairs[i].time <= repairs[j].time }

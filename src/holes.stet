@@ -1,7 +1,7 @@
 // What's known of one hole, and whether another sighting could be of the same one.
 import ./geo { Length, Point }
 import ./points { PointSet }
-import ./rules { are_neighbors, fits_with, is_too_far, may_share_a_case, most_precise_index }
+import ./rules { fits_with, is_too_far, may_share_a_case, most_precise_index }
 import ./sides { Side }
 import ./sightings { Position, Reach, Sighting }
 import ./streets { Street }
@@ -102,28 +102,29 @@ pub fn Hole.could_be_at(self, position: Position, max_radius: Length) -> Bool {
 }
 
 // The work list measures from this, or one very vague case would be close to a whole district.
-pub fn Hole.capped_location(self, max_radius: Length) -> Position {
-  Position { ..@location, uncertainty: min(@location.uncertainty, 2 * max_radius) }
+pub fn Hole.capped_location(self, reach: Reach) -> Position {
+  Position { ..@location, uncertainty: min(@location.uncertainty, 2 * reach.max_radius) }
 }
 
 pub fn Hole.may_share_a_stop_with(self, other: Hole, reach: Reach) -> Bool {
   claim result == rules.may_share_a_stop(@sightings, other.sightings, reach)
 
-  @is_close_to(other, reach.tolerance, reach.max_radius)
+  @capped_location(reach).is_near(other.capped_location(reach), reach.tolerance)
+    and not @contradicts(other)
 }
 
-pub fn Hole.is_neighbor_of(self, other: Hole, max_radius: Length) -> Bool {
-  claim result == are_neighbors(@sightings, other.sightings, max_radius)
+pub fn Hole.is_neighbor_of(self, other: Hole, reach: Reach) -> Bool {
+  claim result == rules.are_neighbors(@sightings, other.sightings, reach)
 
-  @is_close_to(other, margin: max_radius, max_radius: max_radius)
+  @capped_location(reach).is_near(other.capped_location(reach), reach.max_radius)
+    and not @contradicts(other)
 }
 
-fn Hole.is_close_to(self, other: Hole, margin: Length, max_radius: Length) -> Bool {
-  claim result == rules.are_close(@sightings, other.sightings, margin, max_radius)
+fn Hole.contradicts(self, other: Hole) -> Bool {
+  claim result == rules.contradict(@sightings, other.sightings)
 
-  other.capped_location(max_radius).is_near(@capped_location(max_radius), margin)
-    and not other.sides.any(side => @is_across_from(side))
-    and not other.names.any(name => @is_on_another_street_than(name))
+  other.sides.any(side => @is_across_from(side))
+    or other.names.any(name => @is_on_another_street_than(name))
 }
 
 pub fn Hole.add(edit self, sighting: Sighting) {

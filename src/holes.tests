@@ -67,8 +67,8 @@ fn hole_of(sightings: [Sighting]) -> Hole {
 }
 
 fn make_neighbors(ours: [Sighting], theirs: [Sighting]) -> Bool {
-  answer = hole_of(ours).is_neighbor_of(hole_of(theirs), usual_reach.max_radius)
-  expect hole_of(theirs).is_neighbor_of(hole_of(ours), usual_reach.max_radius) == answer
+  answer = hole_of(ours).is_neighbor_of(hole_of(theirs), usual_reach)
+  expect hole_of(theirs).is_neighbor_of(hole_of(ours), usual_reach) == answer
   answer
 }
 

@@ -107,36 +107,46 @@ pub spec fn is_too_far(sightings: [Sighting], repair: Position, max_radius: Int)
   not are_within(best.uncertainty + repair.uncertainty + max_radius, repair.point, best.point)
 }
 
-// Whether the cases that have these two lists of lines could be one hole.
+// The work list has two distances, one for sharing a stop and one for passing by. Each is between
+// two cases, which have the lines `ours` and `theirs`.
+
+// Whether the two cases could be one hole.
 pub spec fn may_share_a_stop(ours: [Sighting], theirs: [Sighting], reach: Reach) -> Bool {
-  are_close(ours, theirs, reach.tolerance, reach.max_radius)
+  uncertainties = capped_uncertainty(ours, reach) + capped_uncertainty(theirs, reach)
+  lie_within(uncertainties + reach.tolerance, ours, theirs) and not contradict(ours, theirs)
 }
 
-// Whether a crew that repairs one of these cases passes by the other.
-pub spec fn are_neighbors(ours: [Sighting], theirs: [Sighting], max_radius: Int) -> Bool {
-  are_close(ours, theirs, margin: max_radius, max_radius: max_radius)
+// Whether a crew that repairs one of the cases passes by the other.
+pub spec fn are_neighbors(ours: [Sighting], theirs: [Sighting], reach: Reach) -> Bool {
+  uncertainties = capped_uncertainty(ours, reach) + capped_uncertainty(theirs, reach)
+  lie_within(uncertainties + reach.max_radius, ours, theirs) and not contradict(ours, theirs)
 }
 
-pub spec fn are_close(ours: [Sighting], theirs: [Sighting], margin: Int, max_radius: Int) -> Bool {
+// The most that each distance may come to, however vague the lines. Each of the two uncertainties
+// counts as at most two radii, which makes four. A stop adds the tolerance, and passing by a fifth
+// radius. These aren't worked out from the cap, so that a slip in it can't move them too.
+pub spec fn widest_stop(reach: Reach) -> Int { 4 * reach.max_radius + reach.tolerance }
+pub spec fn farthest_neighbor(reach: Reach) -> Int { 5 * reach.max_radius }
+
+spec fn capped_uncertainty(sightings: [Sighting], reach: Reach) -> Int {
+  if sightings.size == 0 { return 0 }
+  min(sightings[most_precise_index(sightings)].position.uncertainty, 2 * reach.max_radius)
+}
+
+// The cases' most precise locations are no farther apart than this.
+pub spec fn lie_within(distance: Int, ours: [Sighting], theirs: [Sighting]) -> Bool {
   if ours.size == 0 or theirs.size == 0 { return false }
   one = ours[most_precise_index(ours)].position
   other = theirs[most_precise_index(theirs)].position
-  uncertainties = min(one.uncertainty, 2 * max_radius) + min(other.uncertainty, 2 * max_radius)
-  are_within(uncertainties + margin, other.point, one.point) and every a in ours {
-    every b in theirs {
-      not are_on_opposite_sides(a, b) and not are_on_different_streets(a, b)
-    }
-  }
+  are_within(distance, one.point, other.point)
 }
 
-// However vague they are, these cases' most precise locations are no farther apart than this.
-pub spec fn lie_within(radius: Int, ours: [Sighting], theirs: [Sighting]) -> Bool {
-  if ours.size == 0 or theirs.size == 0 { return false }
-  are_within(
-    radius,
-    ours[most_precise_index(ours)].position.point,
-    theirs[most_precise_index(theirs)].position.point,
-  )
+pub spec fn contradict(ours: [Sighting], theirs: [Sighting]) -> Bool {
+  any a in ours {
+    any b in theirs {
+      are_on_opposite_sides(a, b) or are_on_different_streets(a, b)
+    }
+  }
 }
 
 pub proof fn sharing_a_stop_is_mutual(ours: [Sighting], theirs: [Sighting], reach: Reach) {

@@ -1,5 +1,5 @@
 // Groups the open cases that could be one hole, so that a crew goes there once.
-import ./cases { Case, is_open }
+import ./cases { Case, is_open, lines_of }
 import ./holes { Hole }
 import ./places { Place, PlaceSet }
 import ./rules { may_share_a_stop, squared_gap }
@@ -13,7 +13,7 @@ pub fn plan(cases: Map<Int, Case>, reach: Reach) -> List<Stop> {
     times_listed(number, result) == if is_open(cases, number) { 1 } else { 0 }
   }
 
-  claim every stop in result { is_valid_stop(stop, cases, reach) }
+  claim every stop in result { all_may_share_a_stop(stop, cases, reach) }
 
   numbers = open_cases_by_precision(cases)
   var stops = List<Stop>(), locations = PlaceSet()
@@ -22,7 +22,7 @@ pub fn plan(cases: Map<Int, Case>, reach: Reach) -> List<Stop> {
       times_listed(other, stops) == numbers[..done].count_of(other)
     }
 
-    invariant every stop in stops { is_valid_stop(stop, cases, reach) }
+    invariant every stop in stops { all_may_share_a_stop(stop, cases, reach) }
     invariant are_locations_of(locations, stops, cases, reach)
 
     hole = cases[number].hole
@@ -35,7 +35,7 @@ pub fn plan(cases: Map<Int, Case>, reach: Reach) -> List<Stop> {
 
       stops[at].push(number)
     } else {
-      locations.add(Place { number: stops.size, position: hole.capped_location(reach.max_radius) })
+      locations.add(Place { number: stops.size, position: hole.capped_location(reach) })
       stops.push([number])
     }
   }
@@ -65,7 +65,7 @@ fn find_stop_for(
   cases: Map<Int, Case>,
   reach: Reach,
 ) -> Int? {
-  proved require every stop in stops { is_valid_stop(stop, cases, reach) }
+  proved require every stop in stops { all_may_share_a_stop(stop, cases, reach) }
   proved require are_locations_of(locations, stops, cases, reach)
   claim if result is some(at) {
     0 <= at < stops.size and may_join(hole, stops[at], cases, reach)
@@ -81,24 +81,17 @@ fn find_stop_for(
   }
 
   prove every at, stop in stops {
-    locations.has(Place {
-      number: at,
-      position: cases[stop[0]].hole.capped_location(reach.max_radius),
-    })
+    locations.has(Place { number: at, position: cases[stop[0]].hole.capped_location(reach) })
   }
 
-  choices = locations.near(hole.capped_location(reach.max_radius), reach.tolerance)
-    .filter(place => {
-      stops[place.number].all(other => hole.may_share_a_stop_with(cases[other].hole, reach))
-    })
+  choices = locations.near(hole.capped_location(reach), reach.tolerance).filter(place => {
+    stops[place.number].all(other => hole.may_share_a_stop_with(cases[other].hole, reach))
+  })
 
   // The search misses no stop that the hole may join.
   prove every at, stop in stops {
     if may_join(hole, stop, cases, reach) {
-      choices.has(Place {
-        number: at,
-        position: cases[stop[0]].hole.capped_location(reach.max_radius),
-      })
+      choices.has(Place { number: at, position: cases[stop[0]].hole.capped_location(reach) })
     }
   }
 
@@ -117,17 +110,19 @@ pub spec fn times_listed(number: Int, stops: [Stop]) -> Int {
   stops.sum(stop => stop.count_of(number))
 }
 
-pub spec fn is_valid_stop(stop: [Int], cases: Map<Int, Case>, reach: Reach) -> Bool {
+// The cases are open, and every two of them may share a stop.
+pub spec fn all_may_share_a_stop(stop: [Int], cases: Map<Int, Case>, reach: Reach) -> Bool {
   (every number in stop { is_open(cases, number) }) and every a in stop {
     every b in stop {
-      a == b or may_share_a_stop(cases[a].hole.sightings, cases[b].hole.sightings, reach)
+      a == b or may_share_a_stop(lines_of(cases, a), lines_of(cases, b), reach)
     }
   }
 }
 
+// The hole may share a stop with every case that's there.
 spec fn may_join(hole: Hole, stop: [Int], cases: Map<Int, Case>, reach: Reach) -> Bool {
   every number in stop {
-    cases.get(number) is some(case) and may_share_a_stop(hole.sightings, case.hole.sightings, reach)
+    may_share_a_stop(hole.sightings, lines_of(cases, number), reach)
   }
 }
 
@@ -142,6 +137,6 @@ spec fn are_locations_of(
     locations.has(place)
       == (stops.get(place.number) is some(stop)
         and cases.get(stop[0]) is some(first)
-        and first.hole.capped_location(reach.max_radius) == place.position)
+        and first.hole.capped_location(reach) == place.position)
   }
 }

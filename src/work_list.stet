@@ -1,11 +1,12 @@
 // Takes a log's lines into a backlog, and lists its stops in order.
 import json { Json, RawJson }
 import ./backlog { Backlog }
-import ./cases { is_open }
+import ./cases { Case, is_open, lines_of }
 import ./geo { Length }
 import ./lines
-import ./rules { are_on_opposite_sides, may_share_a_stop }
-import ./stops { Stop }
+import ./rules { are_on_opposite_sides, lie_within, widest_stop }
+import ./sightings { Reach }
+import ./stops { Stop, all_may_share_a_stop }
 
 // These are in the list's order.
 type Status = possible_failed_patch | open | maybe_repaired
@@ -48,22 +49,25 @@ pub fn text(backlog: Backlog) -> Text {
 }
 
 fn listings(backlog: Backlog) -> List<Listing> {
+  spec cases = backlog.book.cases
+  spec reach = backlog.book.reach
+
   // Every open case is in exactly one stop, and no other case is listed.
   claim every number: Int {
     result.sum(listing => listing.row.cases.count_of(number))
-      == if is_open(backlog.book.cases, number) { 1 } else { 0 }
+      == if is_open(cases, number) { 1 } else { 0 }
   }
 
   // A crew closes all of a stop's numbers, so a second hole among them would be lost.
-  claim every listing in result { could_be_one_hole(listing.row.cases, backlog) }
+  claim every listing in result { all_may_share_a_stop(listing.row.cases, cases, reach) }
 
   // No report is so vague that it can lend its street to a stop in another district.
-  claim every listing in result { is_local(listing.row.cases, backlog) }
+  claim every listing in result { spans_at_most(widest_stop(reach), listing.row.cases, cases) }
   claim every listing in result { is_on_one_side(listing.row.cases, backlog) }
   claim every listing in result { sums_up_its_cases(listing.row, backlog) }
 
   planned = stops.plan(backlog.book.cases, backlog.book.reach)
-  prove every stop in planned { could_be_one_hole(stop, backlog) }
+  prove every stop in planned { all_may_share_a_stop(stop, cases, reach) }
   prove every stop in planned { is_on_one_side(stop, backlog) }
   described = planned.map(stop => describe(stop, backlog))
   prove every number: Int {
@@ -71,9 +75,11 @@ fn listings(backlog: Backlog) -> List<Listing> {
       == stops.times_listed(number, planned)
   }
 
-  prove every listing in described { could_be_one_hole(listing.row.cases, backlog) }
-  prove every listing in described { is_local(listing.row.cases, backlog) } by {
-    one_hole_is_local(listing.row.cases, backlog)
+  prove every listing in described { all_may_share_a_stop(listing.row.cases, cases, reach) }
+  prove every listing in described {
+    spans_at_most(widest_stop(reach), listing.row.cases, cases)
+  } by {
+    a_stop_is_never_wider(listing.row.cases, cases, reach)
   }
 
   prove every listing in described { is_on_one_side(listing.row.cases, backlog) }
@@ -126,27 +132,18 @@ fn status_of(numbers: [Int], backlog: Backlog) -> Status {
 
 // The rest are terms for the claims above.
 
-spec fn could_be_one_hole(numbers: [Int], backlog: Backlog) -> Bool {
-  history = backlog.book.history
-  (every number in numbers { 1 <= number <= history.size }) and every one in numbers {
+spec fn spans_at_most(distance: Int, numbers: [Int], cases: Map<Int, Case>) -> Bool {
+  every one in numbers {
     every other in numbers {
-      one == other or may_share_a_stop(history[one - 1], history[other - 1], backlog.book.reach)
+      lie_within(distance, lines_of(cases, one), lines_of(cases, other))
     }
   }
 }
 
-spec fn is_local(numbers: [Int], backlog: Backlog) -> Bool {
-  history = backlog.book.history
-  widest = 4 * backlog.book.reach.max_radius + backlog.book.reach.tolerance
-  (every number in numbers { 1 <= number <= history.size }) and every one in numbers {
-    every other in numbers {
-      one == other or rules.lie_within(widest, history[one - 1], history[other - 1])
-    }
+proof fn a_stop_is_never_wider(numbers: [Int], cases: Map<Int, Case>, reach: Reach) {
+  claim if all_may_share_a_stop(numbers, cases, reach) {
+    spans_at_most(widest_stop(reach), numbers, cases)
   }
-}
-
-proof fn one_hole_is_local(numbers: [Int], backlog: Backlog) {
-  claim if could_be_one_hole(numbers, backlog) { is_local(numbers, backlog) }
 }
 
 // No two of the lines that were stamped with these numbers are across the road from each other.
