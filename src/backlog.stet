@@ -121,13 +121,8 @@ fn pass_by_neighbors(edit not_passed_by: PlaceMap, repaired: Int, book: Casebook
 
   not_passed_by.remove(repaired)
   hole = book.cases[repaired].hole
-  neighbors = not_passed_by.places.near(hole.capped_location(book.reach), book.reach.max_radius)
-    .map(place => place.number)
+  neighbors = not_passed_by.near(hole.capped_location(book.reach), book.reach.max_radius)
     .filter(number => hole.is_neighbor_of(book.cases[number].hole, book.reach))
-  prove every number, position in not_passed_by.positions {
-    not_passed_by.places.has(places.Place { number, position })
-  }
-
   prove every number: Int {
     neighbors.has(number)
       == (not_passed_by.positions.has(number) and are_neighbors(repaired, number, book))

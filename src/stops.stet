@@ -1,7 +1,7 @@
 // Groups the open cases that could be one hole, so that a crew goes there once.
 import ./cases { Case, is_open, lines_of }
 import ./holes { Hole }
-import ./places { Place, PlaceSet }
+import ./places { PlaceMap }
 import ./rules { may_share_a_stop, squared_gap }
 import ./sightings { Reach }
 
@@ -16,17 +16,17 @@ pub fn plan(cases: Map<Int, Case>, reach: Reach) -> List<Stop> {
   claim every stop in result { all_may_share_a_stop(stop, cases, reach) }
 
   numbers = open_cases_by_precision(cases)
-  var stops = List<Stop>(), locations = PlaceSet()
+  var stops = List<Stop>(), first_cases = PlaceMap()
   for done, number in numbers {
     invariant every other: Int {
       times_listed(other, stops) == numbers[..done].count_of(other)
     }
 
     invariant every stop in stops { all_may_share_a_stop(stop, cases, reach) }
-    invariant are_locations_of(locations, stops, cases, reach)
+    invariant has_each_stop(first_cases, stops, cases, reach)
 
     hole = cases[number].hole
-    if find_stop_for(hole, stops, locations, cases, reach) is some(at) {
+    if find_stop_for(hole, stops, first_cases, cases, reach) is some(at) {
       prove every other in stops[at] {
         may_share_a_stop(cases[other].hole.sightings, hole.sightings, reach)
       } by {
@@ -35,7 +35,7 @@ pub fn plan(cases: Map<Int, Case>, reach: Reach) -> List<Stop> {
 
       stops[at].push(number)
     } else {
-      locations.add(Place { number: stops.size, position: hole.capped_location(reach) })
+      first_cases.put(stops.size, hole.capped_location(reach))
       stops.push([number])
     }
   }
@@ -61,12 +61,12 @@ fn open_cases_by_precision(cases: Map<Int, Case>) -> List<Int> {
 fn find_stop_for(
   hole: Hole,
   stops: [Stop],
-  locations: PlaceSet,
+  first_cases: PlaceMap,
   cases: Map<Int, Case>,
   reach: Reach,
 ) -> Int? {
   proved require every stop in stops { all_may_share_a_stop(stop, cases, reach) }
-  proved require are_locations_of(locations, stops, cases, reach)
+  proved require has_each_stop(first_cases, stops, cases, reach)
   claim if result is some(at) {
     0 <= at < stops.size and may_join(hole, stops[at], cases, reach)
   }
@@ -80,28 +80,16 @@ fn find_stop_for(
     }
   }
 
-  prove every at, stop in stops {
-    locations.has(Place { number: at, position: cases[stop[0]].hole.capped_location(reach) })
-  }
-
-  choices = locations.near(hole.capped_location(reach), reach.tolerance).filter(place => {
-    stops[place.number].all(other => hole.may_share_a_stop_with(cases[other].hole, reach))
-  })
+  choices = first_cases.near(hole.capped_location(reach), reach.tolerance)
+    .filter(at => stops[at].all(other => hole.may_share_a_stop_with(cases[other].hole, reach)))
 
   // The search misses no stop that the hole may join.
   prove every at, stop in stops {
-    if may_join(hole, stop, cases, reach) {
-      choices.has(Place { number: at, position: cases[stop[0]].hole.capped_location(reach) })
-    }
+    if may_join(hole, stop, cases, reach) { choices.has(at) }
   }
 
-  prove every place in choices {
-    place.position.point == cases[stops[place.number][0]].hole.location.point
-  }
-
-  choices
-    .min_by(place => (hole.location.point.squared_distance(place.position.point), place.number))
-    .map(place => place.number)
+  point = hole.location.point
+  choices.min_by(at => (point.squared_distance(cases[stops[at][0]].hole.location.point), at))
 }
 
 // The rest are terms for the claims above.
@@ -126,17 +114,19 @@ spec fn may_join(hole: Hole, stop: [Int], cases: Map<Int, Case>, reach: Reach) -
   }
 }
 
-// Each stop has one place, which is its first case's capped location, under the stop's index.
-spec fn are_locations_of(
-  locations: PlaceSet,
+// Under each stop's index is the capped location of its first case, and there's nothing else.
+spec fn has_each_stop(
+  first_cases: PlaceMap,
   stops: [Stop],
   cases: Map<Int, Case>,
   reach: Reach,
 ) -> Bool {
-  every place: Place {
-    locations.has(place)
-      == (stops.get(place.number) is some(stop)
-        and cases.get(stop[0]) is some(first)
-        and first.hole.capped_location(reach) == place.position)
+  every at: Int {
+    first_cases.positions.get(at)
+      == if stops.get(at) is some(stop) and cases.get(stop[0]) is some(first) {
+        first.hole.capped_location(reach)
+      } else {
+        none
+      }
   }
 }
