@@ -11,9 +11,11 @@ pub data Case { hole: Hole, is_open: Bool = true, repaired_at: Moment? = none }
 
 data Repair { time: Moment, number: Int }
 
-pub table Refusal | message: Str {
-  out_of_order    | "its time is before the previous line's"
-}
+// Where a sighting was filed.
+data Filing { number: Int, is_new: Bool }
+
+// A line's time is before the previous line's.
+pub type OutOfOrder {}
 
 pub type Casebook {
   pub readonly reach: Reach,
@@ -84,7 +86,7 @@ pub fn Casebook.advance_to(edit self, time: Moment) {
     }
   }
 
-  if time < @now { fail Refusal.out_of_order }
+  if time < @now { fail OutOfOrder {} }
   @now = time
   while @recent_repairs.first() is some(oldest)
       and not is_recent(oldest.time, time, @patch_window) {
@@ -134,7 +136,7 @@ pub fn Casebook.report(edit self, sighting: Sighting, quoted_case: Int? = none) 
     and case.repaired_at == (old @cases).get(result.number)?.repaired_at
   claim changes_only(result.number, old self, self)
 
-  (number, is_new) = @file(sighting, quoted_case)
+  Filing { number, is_new } = @file(sighting, quoted_case)
   if is_new { return Stamp { number, status: :new } }
   edit case = @cases[number]
   case.is_open = true
@@ -151,8 +153,7 @@ pub fn Casebook.repair_at(edit self, sighting: Sighting) -> Stamp {
   claim result.status == :closed
   claim @has_just_closed(result.number) and changes_only(result.number, old self, self)
 
-  (number, _) = @file(sighting, quoted_case: none)
-  @close(number)
+  @close(@file(sighting, quoted_case: none).number)
 }
 
 pub fn Casebook.repair_of(edit self, number: Int, position: Position?) -> Stamp {
@@ -193,22 +194,23 @@ fn is_recent(repaired_at: Moment?, now: Moment, patch_window: Duration) -> Bool 
   repaired_at is some(time) and now - time <= patch_window
 }
 
-// Adds the sighting to its case. Returns the case's number, and whether the case is new.
-fn Casebook.file(edit self, sighting: Sighting, quoted_case: Int?) -> (Int, Bool) {
-  claim was_filed(old self, self, result.0, sighting)
+// Adds the sighting to its case.
+fn Casebook.file(edit self, sighting: Sighting, quoted_case: Int?) -> Filing {
+  claim was_filed(old self, self, result.number, sighting)
   claim if (old self).may_follow_quote(quoted_case, sighting) {
-    result.0 == quoted_case
+    result.number == quoted_case
   } else {
-    (old self).is_right_case(result.0, sighting) and result.1 == not (old self).has_fit(sighting)
+    (old self).is_right_case(result.number, sighting)
+      and result.is_new == not (old self).has_fit(sighting)
   }
 
-  claim result.1 == not (old @cases).has(result.0)
+  claim result.is_new == not (old @cases).has(result.number)
 
   known = @case_by_quote(sighting, quoted_case) else @nearest_fit(sighting)
-  number = known else return (@start_case(sighting), true)
+  number = known else return Filing { number: @start_case(sighting), is_new: true }
   @cases[number].hole.add(sighting)
   @history = proof_only(@history.with_item_at(number - 1, @history[number - 1] + [sighting]))
-  (number, false)
+  Filing { number, is_new: false }
 }
 
 // A number can be misheard, so not even a quote takes a case across the road, onto another street
@@ -218,7 +220,7 @@ fn Casebook.case_by_quote(self, sighting: Sighting, quoted_case: Int?) -> Int? {
 
   number = try quoted_case
   case = try @cases.get(number)
-  if case.hole.admits(sighting, @reach.max_radius) { number } else { none }
+  if case.hole.fits(sighting, @reach, is_quoted: true) { number } else { none }
 }
 
 fn Casebook.nearest_fit(self, sighting: Sighting) -> Int? {

@@ -55,26 +55,19 @@ pub fn Hole.new(first: Sighting) -> Hole {
   }
 }
 
-pub fn Hole.fits(self, sighting: Sighting, reach: Reach) -> Bool {
-  claim result == fits_with(@sightings, sighting, reach)
-  claim if result and may_share_a_case(@sightings, reach.max_radius) {
-    may_share_a_case(@sightings + [sighting], reach.max_radius)
+// If a caller has quoted this hole's case, the sighting needn't be near, but the other rules hold.
+pub fn Hole.fits(self, sighting: Sighting, reach: Reach, is_quoted: Bool = false) -> Bool {
+  claim if not is_quoted { result == fits_with(@sightings, sighting, reach) }
+  claim if (result or is_quoted) and may_share_a_case(@sightings, reach.max_radius) {
+    result == may_share_a_case(@sightings + [sighting], reach.max_radius)
   }
 
   proof rules.only_the_next_needs_checking(@sightings, sighting, reach.max_radius)
+
+  // The cheapest test comes first, since most of the cases that are tried don't fit.
   sighting.position.point.is_within(reach.max_radius, @first_point)
-    and @is_near(sighting, reach.tolerance)
+    and (is_quoted or @is_near(sighting, reach.tolerance))
     and not @is_contradicted_by(sighting)
-}
-
-// Whether the sighting may be taken for this hole on a caller's word, even if it doesn't fit.
-pub fn Hole.admits(self, sighting: Sighting, max_radius: Length) -> Bool {
-  claim if may_share_a_case(@sightings, max_radius) {
-    result == may_share_a_case(@sightings + [sighting], max_radius)
-  }
-
-  proof rules.only_the_next_needs_checking(@sightings, sighting, max_radius)
-  sighting.position.point.is_within(max_radius, @first_point) and not @is_contradicted_by(sighting)
 }
 
 fn Hole.is_contradicted_by(self, sighting: Sighting) -> Bool {

@@ -7,7 +7,7 @@ import cli
 import io
 import json
 import ./backlog { Backlog }
-import ./cases { Casebook }
+import ./cases { Casebook, OutOfOrder }
 import ./exit_codes
 import ./geo
 import ./lines { NotUtf8 }
@@ -62,7 +62,7 @@ fn list_work(options: Options) -> u8 {
 // were skipped and mended later, the lines after it would get other numbers in the next run.
 fn read_log(
   file: cli.FileOrDash?,
-  handle: fn([u8]) fails NotUtf8 | json.Error | cases.Refusal | OutputLost,
+  handle: fn([u8]) fails NotUtf8 | json.Error | OutOfOrder | OutputLost,
 ) -> u8 {
   var line_number = 0
   io.reader_or_stdin(file?.path()).each_line(line => {
@@ -72,7 +72,8 @@ fn read_log(
     return match e {
       NotUtf8(_) => exit_codes.report_bad_line(line_number, "it isn't UTF-8")
       json.Error(mistake) => exit_codes.report_bad_line(line_number, "{mistake}")
-      cases.Refusal(refusal) => exit_codes.report_bad_line(line_number, refusal.message)
+      OutOfOrder(_) =>
+        exit_codes.report_bad_line(line_number, "its time is before the previous line's")
       io.Error(reason) => exit_codes.report_unreadable_input(reason)
       OutputLost(_) => exit_codes.report_lost_line(line_number)
     }

@@ -131,6 +131,9 @@ fn add_readings(edit readings: List<Reading>, words: [Text], compass_point: Text
   at = find_kind(words) else return
   rest = words[..at] + words[at + 1..]
   readings.push(Reading { name: rest.join(""), kind: words[at], compass_point })
+
+  // This third reading only differs if another word could be a kind. It lets "Old Court Rd" agree
+  // with "Old Court", whose whole name has "Court" set apart.
   readings.push_unique(Reading { name: whole_name(rest), kind: words[at], compass_point })
 }
 
