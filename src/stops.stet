@@ -80,10 +80,16 @@ fn find_stop_for(
     }
   }
 
-  choices = first_cases.near(hole.capped_location(reach), reach.tolerance)
-    .filter(at => stops[at].all(other => hole.may_share_a_stop_with(cases[other].hole, reach)))
+  nearby = first_cases.near(hole.capped_location(reach), reach.tolerance)
 
-  // The search misses no stop that the hole may join.
+  // The search misses no stop that the hole may join, since that takes being near its first case.
+  prove every at, stop in stops {
+    if may_share_a_stop(hole.sightings, lines_of(cases, stop[0]), reach) { nearby.has(at) }
+  }
+
+  choices = nearby.filter(
+    at => stops[at].all(other => hole.may_share_a_stop_with(cases[other].hole, reach))
+  )
   prove every at, stop in stops {
     if may_join(hole, stop, cases, reach) { choices.has(at) }
   }

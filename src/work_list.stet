@@ -73,6 +73,10 @@ fn listings(backlog: Backlog) -> List<Listing> {
   prove every number: Int {
     described.sum(listing => listing.row.cases.count_of(number))
       == stops.times_listed(number, planned)
+  } by {
+    prove every at, stop in planned {
+      described[at].row.cases.count_of(number) == stop.count_of(number)
+    }
   }
 
   prove every listing in described { all_may_share_a_stop(listing.row.cases, cases, reach) }
