@@ -57,8 +57,6 @@ pub proof fn only_the_next_needs_checking(sightings: [Sighting], next: Sighting,
       == (are_within(max_radius, next.position.point, sightings[0].position.point)
         and not contradicts_any(sightings, next))
   }
-
-  prove not are_on_different_streets(next, next) and not are_on_opposite_sides(next, next)
 }
 
 // The index of the sighting with the least uncertainty, or of the earliest in a tie.

@@ -67,27 +67,24 @@ fn listings(backlog: Backlog) -> List<Listing> {
   claim every listing in result { sums_up_its_cases(listing.row, backlog) }
 
   planned = stops.plan(backlog.book.cases, backlog.book.reach)
-  prove every stop in planned { all_may_share_a_stop(stop, cases, reach) }
   prove every stop in planned { is_on_one_side(stop, backlog) }
   described = planned.map(stop => describe(stop, backlog))
   prove every number: Int {
     described.sum(listing => listing.row.cases.count_of(number))
       == stops.times_listed(number, planned)
   } by {
+    // The two sums agree term by term. Without this, the proof takes a long search.
     prove every at, stop in planned {
       described[at].row.cases.count_of(number) == stop.count_of(number)
     }
   }
 
-  prove every listing in described { all_may_share_a_stop(listing.row.cases, cases, reach) }
   prove every listing in described {
     spans_at_most(widest_stop(reach), listing.row.cases, cases)
   } by {
     a_stop_is_never_wider(listing.row.cases, cases, reach)
   }
 
-  prove every listing in described { is_on_one_side(listing.row.cases, backlog) }
-  prove every listing in described { sums_up_its_cases(listing.row, backlog) }
   described.sorted_by(
     listing => (Int(listing.row.status), -listing.row.reports, listing.first_report)
   )
