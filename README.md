@@ -1,34 +1,90 @@
 # potholes
 
-A filter that stamps pothole reports with a shared case number when they describe the same hole. It
-reads reports and repair notices in time order, one JSON object to a line, and writes each line back
-as it arrives, with `case` and `case_status` added. With `--work-list`, it instead lists
-[the stops that crews should make](#the-work-list).
+A city's reporting line hears about the same pothole many times. This command reads a log of reports
+and repair notices, and stamps each line with a case number that all the lines about one hole share.
+It allows for vague locations and divided roads, and it flags a report that comes soon after a repair
+as a possible failed patch. It can also list the stops that repair crews should make.
 
-Build it with `stet release -o out/potholes`, and then give it a file or standard input:
+The rules for choosing a case are proved for every log, and so are the main rules of the work list.
+Reading the input, including how street names are spelled, is only tested.
+[The last section](#whats-proved-and-whats-tested) says exactly which is which.
+
+## The everyday round
+Build the command once, with `stet release -o out/potholes`. It reads a file, or standard input if you
+name none.
+
+### 1. Stamp the log
+The log has one JSON object on each line, in time order.
 
 ```sh
-out/potholes <<'END'
+cat > potholes.log <<'END'
 {"type":"report","time":"2027-01-04T08:00:00Z","lat":44.97,"lon":-93.26,"street":"Park Avenue","direction":"N"}
 {"type":"report","time":"2027-01-04T09:10:00Z","lat":44.9703,"lon":-93.26,"street":"park ave","uncertainty":40}
 {"type":"report","time":"2027-01-04T09:30:00Z","lat":44.97,"lon":-93.2601,"street":"Park Ave","direction":"S"}
-{"type":"repair","time":"2027-01-05T14:00:00Z","case":1}
-{"type":"report","time":"2027-01-07T07:45:00Z","lat":44.97,"lon":-93.26,"direction":"NB","id":"A-17"}
 END
+out/potholes potholes.log
 ```
 ```
-{"type":"report",…,"direction":"N","case":1,"case_status":"new"}
-{"type":"report",…,"uncertainty":40,"case":1,"case_status":"repeat"}
-{"type":"report",…,"direction":"S","case":2,"case_status":"new"}
-{"type":"repair",…,"case":1,"case_status":"closed"}
-{"type":"report",…,"id":"A-17","case":1,"case_status":"possible_failed_patch"}
+{"type":"report","time":"2027-01-04T08:00:00Z","lat":44.97,"lon":-93.26,"street":"Park Avenue","direction":"N","case":1,"case_status":"new"}
+{"type":"report","time":"2027-01-04T09:10:00Z","lat":44.9703,"lon":-93.26,"street":"park ave","uncertainty":40,"case":1,"case_status":"repeat"}
+{"type":"report","time":"2027-01-04T09:30:00Z","lat":44.97,"lon":-93.2601,"street":"Park Ave","direction":"S","case":2,"case_status":"new"}
 ```
 
-Nothing is saved between runs. To keep the same numbers, add new lines to the end of one log and run
-all of it with the same options. Two million lines take about 6 seconds, and 200,000 reports around
-one hole take about one.
+Each line is written back as it arrives, with `case` and `case_status` added. The second report is a
+vague one of the first hole. The third is across the road, so it gets a case of its own.
 
-## Input
+### 2. List the stops
+With `--work-list`, the command reads the same log and writes a line for each stop, with the most
+urgent first.
+
+```sh
+out/potholes --work-list potholes.log
+```
+```
+{"cases":[1],"lat":44.97,"lon":-93.26,"uncertainty":10,"street":"Park Avenue","direction":"N","reports":2,"since":"2027-01-04T08:00:00Z","status":"open"}
+{"cases":[2],"lat":44.97,"lon":-93.2601,"uncertainty":10,"street":"Park Ave","direction":"S","reports":1,"since":"2027-01-04T09:30:00Z","status":"open"}
+```
+
+### 3. Add the crew's repairs
+When a crew has filled a stop's hole, add a repair to the end of the log for each number in that stop's
+`cases`. The stop then leaves the list.
+
+```sh
+echo '{"type":"repair","time":"2027-01-05T14:00:00Z","case":1}' >> potholes.log
+out/potholes --work-list potholes.log
+```
+```
+{"cases":[2],"lat":44.97,"lon":-93.2601,"uncertainty":10,"street":"Park Ave","direction":"S","reports":1,"since":"2027-01-04T09:30:00Z","status":"open"}
+```
+
+New reports go at the end of the log too, and the round begins again. If the repaired hole is reported
+within 30 days, its case opens again and goes to the top of the list.
+
+```sh
+echo '{"type":"report","time":"2027-01-07T07:45:00Z","lat":44.97,"lon":-93.26,"direction":"NB"}' >> potholes.log
+out/potholes potholes.log | tail -n 2
+```
+```
+{"type":"repair","time":"2027-01-05T14:00:00Z","case":1,"case_status":"closed"}
+{"type":"report","time":"2027-01-07T07:45:00Z","lat":44.97,"lon":-93.26,"direction":"NB","case":1,"case_status":"possible_failed_patch"}
+```
+
+Nothing is saved between runs. To keep the same numbers, keep one log of the lines as they arrived,
+without their stamps, and always run all of it with the same options. Two million lines take about 6
+seconds, and 200,000 reports around one hole take about one.
+
+### Three traps
+- **A mistyped year can give out a number that doesn't last.** A report that's dated 2072 is stamped,
+  perhaps as a new case, and it's the next line that's refused. Once the year is mended, the report may
+  join an older case, and its number then goes to another hole.
+- **A repair that's sent again with a later time clears a failed patch** that was reported between the
+  two copies, so the hole leaves the work list unrepaired.
+- **Reports with no GPS fix that come as `"lat":0,"lon":0` share a case,** unless their streets or
+  directions keep them apart, so keep them out of the log until they have a real position.
+
+## Input and options
+A line has these fields.
+
 | Field | Meaning |
 |-|-|
 | `type` | `report` or `repair` |
@@ -41,7 +97,7 @@ one hole take about one.
 | `quoted_case` | Optional, in a report: [the case number that the caller quoted](#when-a-caller-quotes-a-number). A repair's is ignored |
 | `case` | Only in a repair: the case that it closes. The position is then optional, but half of one is a bad line |
 
-Other fields pass through untouched.
+Other fields pass through untouched. The options below apply both to stamping and to the work list.
 
 | Option | Default | Meaning |
 |-|-|-|
@@ -184,7 +240,7 @@ The proofs cover any sequence of lines in one run, once their fields have been r
 *remembered* while it's open or recently closed. Its *lines* are its reports and its repairs by
 position, and not its repairs by number.
 
-Proved of matching:
+These rules of matching are proved:
 - A line's case never changes, and a new case gets a number that was never used.
 - Two lines whose directions put them on opposite sides of a divided road never share a case. Nor do
   two whose street names don't agree.
@@ -202,7 +258,7 @@ Proved of matching:
   no number and doesn't restart a recent period.
 - A case is forgotten exactly when it's closed and its repair is no longer recent.
 
-Proved of stamping:
+These rules of stamping are proved:
 - Each report or repair is printed once, with the number and status that those rules give, unless it's
   refused.
 - The rest of it is printed byte for byte, less any byte-order marks before it and whitespace after.
@@ -210,7 +266,7 @@ Proved of stamping:
   fails.
 - It's written out before the next one is handled. If that write fails, so does the run.
 
-Proved of the work list:
+These rules of the work list are proved:
 - Every open case is in exactly one stop, and no other case is in any.
 - Every two cases in a stop [may share one](#the-work-list), and no stop has lines from opposite sides
   of a divided road.
@@ -223,20 +279,22 @@ Proved of the work list:
 - Once a line is refused, no list is written, and the run fails. If writing the list fails, so does
   the run.
 
-These are only tested:
-- Reading the input: splitting it into lines, telling which can't be read, and reading each field.
-  That includes which spellings of a street agree, and turning degrees into positions (to about 2 cm).
-- That the options and their defaults become the limits that the rules use, and the exit codes.
-- That a stamped line is valid JSON.
-- That a longer log keeps the numbers of a shorter one, and that a log gives the same stamps and work
-  list with its `no_such_case` repairs as without them.
-- That the work list reads the log as stamping does. So it's only tested that it takes in every report
-  and repair, gives them the same numbers and statuses, and refuses the same bad lines.
-- That cases which could share a stop do share one. The search for the nearest stop that a case may
-  join is proved, but not that the case is then put there, or the order in which cases are taken.
-- A stop's location, street, direction and `since`, and the order of its numbers and of the list.
-- That every stop is then written out, as JSON.
-- That large logs stay quick, and don't overflow the stack.
+The rest is only tested. The tests check that:
+- The input is split into lines, each is handed on, those that can't be read are refused, and each
+  field is read rightly. That includes which spellings of a street agree, and turning degrees into
+  positions (to about 2 cm).
+- The options and their defaults become the limits that the rules use, and the exit codes are right.
+- A stamped line is valid JSON.
+- A longer log keeps the numbers of a shorter one, and a log gives the same stamps and work list with
+  its `no_such_case` repairs as without them.
+- The work list takes in every report and repair, gives them the numbers and statuses that stamping
+  does, and refuses the same bad lines.
+- Cases which could share a stop do share one. The search for the nearest stop that a case may join is
+  proved, but not that the case is then put there, or the order in which cases are taken.
+- A stop has the right location, street, direction and `since`, and its numbers and the list are in
+  order.
+- Every stop is then written out, as JSON.
+- Large logs stay quick, and don't overflow the stack.
 
 Four things are checked as it runs, and would stop it: that a position is on the earth, that a
 distance is in range, that a line that was read as an object ends with `}`, and that a stop has at
